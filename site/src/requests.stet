@@ -1,0 +1,64 @@
+// What a person can ask for, and which of the candidates answers it.
+import ./laptop { Feature, Laptop }
+
+// Better on each of the gains, and worse on the loss, as in "cheaper, with a smaller screen".
+pub data Tradeoff { gains: List<Feature>, loss: Feature }
+
+pub type Request = better(Feature) | trade(Tradeoff) | model(id: Int)
+
+// Whether going from one model to another gives what was asked for.
+pub fn Request.is_met(self, from: Laptop, to: Laptop) -> Bool {
+  match self {
+    :better(feature) => to.beats(from, feature)
+    :trade(tradeoff) =>
+      from.beats(to, tradeoff.loss) and tradeoff.gains.all(gain => to.beats(from, gain))
+    :model(id) => to.id == id
+  }
+}
+
+// Returns the candidate that meets the request and is most like the current model.
+pub fn Request.closest(self, current: Laptop, candidates: [Laptop]) -> Laptop? {
+  claim (result is none) == every other in candidates { not @is_met(current, other) }
+  claim if result is some(found) { candidates.has(found) and @is_met(current, found) }
+  claim if result is some(found) {
+    every other in candidates {
+      if @is_met(current, other) { current.distance(found) <= current.distance(other) }
+    }
+  }
+
+  candidates.filter(other => @is_met(current, other)).min_by(other => current.distance(other))
+}
+
+// Where a request leads, and what must be given up to get there.
+pub data Offer { model: Laptop, costs: List<Cost> }
+
+// A cost is unavoidable if every candidate that meets the request has it too.
+pub data Cost { key feature: Feature, is_unavoidable: Bool }
+
+pub fn Request.offer(self, current: Laptop, candidates: [Laptop]) -> Offer? {
+  claim result?.model == @closest(current, candidates)
+
+  // No cost is hidden, and none is made up.
+  claim if result is some(offer) {
+    every feature: Feature {
+      offer.costs.any(cost => cost.feature == feature) == current.beats(offer.model, feature)
+    }
+  }
+
+  claim if result is some(offer) {
+    every cost in offer.costs {
+      cost.is_unavoidable == every other in candidates {
+        if @is_met(current, other) { current.beats(other, cost.feature) }
+      }
+    }
+  }
+
+  model = try @closest(current, candidates)
+  costs = current.advantages(model).map(feature => {
+    is_avoidable =
+      candidates.any(other => @is_met(current, other) and not current.beats(other, feature))
+    Cost { feature, is_unavoidable: not is_avoidable }
+  })
+
+  Offer { model, costs }
+}
