@@ -1,0 +1,94 @@
+// The models that a person has been through, and the ones that are still in the running.
+import ./laptop { Feature, Laptop }
+import ./requests { Request }
+
+// `request` is what led to this model, and `held` is what may not get worse on leaving it.
+pub data Stop { model: Laptop, request: Request, held: List<Feature> }
+
+// Whether a model is at least as good as this stop's on every feature that's held.
+pub fn Stop.allows(self, other: Laptop) -> Bool {
+  @held.all(feature => not @model.beats(other, feature))
+}
+
+// The person is at `stops[position]`. Any later stops are those that they've stepped back from,
+// which are kept until they do something new.
+pub type Trail { pub readonly stops: List<Stop>, pub readonly position: Int }
+  where 0 <= position < stops.size
+  // Each step gave what was asked for.
+  claim every i in 1..@stops.size {
+    @stops[i].request.is_met(@stops[i - 1].model, @stops[i].model)
+  }
+  // No step made a held feature worse.
+  claim every i in 1..@stops.size { @stops[i - 1].allows(@stops[i].model) }
+  // The trail never goes in a circle.
+  claim every later in 0..@stops.size {
+    every earlier in 0..later { @stops[earlier].model != @stops[later].model }
+  }
+
+pub fn Trail.new(first: Laptop) -> Trail {
+  Trail { stops: [Stop { model: first, request: :model(first.id), held: [] }], position: 0 }
+}
+
+pub fn Trail.here(self) -> Stop { @stops[@position] }
+
+// The stops from the first to the present one.
+pub fn Trail.walked(self) -> [Stop] { @stops[..@position + 1] }
+
+pub fn Trail.has_visited(self, model: Laptop) -> Bool { @walked().any(stop => stop.model == model) }
+
+// The models that are still in the running.
+pub fn Trail.candidates(self, catalog: [Laptop]) -> List<Laptop> {
+  claim every model: Laptop {
+    result.has(model) == (catalog.has(model) and @here().allows(model) and not @has_visited(model))
+  }
+
+  here = @here()
+  catalog.filter(model => here.allows(model) and not @has_visited(model))
+}
+
+// Moves to the most similar candidate that meets the request. Returns false if there's none.
+pub fn Trail.ask(edit self, request: Request, catalog: [Laptop]) -> Bool {
+  spec before = old self
+  spec answer = request.closest(before.here().model, before.candidates(catalog))
+  claim result == (answer is not none)
+  claim if not result { identical(self, before) }
+  claim if answer is some(model) {
+    @position == before.position + 1
+      and @stops == before.walked() + [Stop { model, request, held: before.here().held }]
+  }
+
+  here = @here()
+  model = request.closest(here.model, @candidates(catalog)) else return false
+  self = Trail {
+    stops: @walked() + [Stop { model, request, held: here.held }],
+    position: @position + 1,
+  }
+
+  true
+}
+
+// Holds a feature from here on, or lets it go if it's held.
+pub fn Trail.toggle_hold(edit self, feature: Feature) {
+  spec before = old self
+  claim every other: Feature {
+    @here().held.has(other) == (before.here().held.has(other) != (other == feature))
+  }
+
+  claim @position == before.position and @here().model == before.here().model
+  claim @stops[..@position] == before.stops[..@position]
+
+  here = @here()
+  held = Feature.all.filter(other => here.held.has(other) != (other == feature))
+  self = Trail { stops: @stops[..@position] + [Stop { ..here, held }], position: @position }
+}
+
+// Steps back or forward to another stop. Returns false if there's no such stop.
+pub fn Trail.step_to(edit self, position: Int) -> Bool {
+  claim result == (0 <= position < @stops.size)
+  claim @position == if result { position } else { old @position }
+  claim @stops == old @stops
+
+  if not (0 <= position < @stops.size) { return false }
+  @position = position
+  true
+}
