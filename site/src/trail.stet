@@ -42,8 +42,12 @@ pub fn Trail.candidates(self, catalog: [Laptop]) -> List<Laptop> {
     result.has(model) == (catalog.has(model) and @here().allows(model) and not @has_visited(model))
   }
 
-  here = @here()
-  catalog.filter(model => here.allows(model) and not @has_visited(model))
+  @here().candidates(@walked(), catalog)
+}
+
+// This can't see the stops ahead, which is why stepping back restores the candidates.
+fn Stop.candidates(self, walked: [Stop], catalog: [Laptop]) -> List<Laptop> {
+  catalog.filter(model => @allows(model) and walked.all(stop => stop.model != model))
 }
 
 // Moves to the most similar candidate that meets the request. Returns false if there's none.
@@ -91,4 +95,21 @@ pub fn Trail.step_to(edit self, position: Int) -> Bool {
   if not (0 <= position < @stops.size) { return false }
   @position = position
   true
+}
+
+// Everything that a person can do to a trail.
+pub type Move = ask(Request) | toggle_hold(Feature) | step_to(position: Int)
+
+// Returns false, and changes nothing, if the move can't be made.
+pub fn Trail.make(edit self, move: Move, catalog: [Laptop]) -> Bool {
+  claim result or identical(self, old self)
+
+  match move {
+    :ask(request) => @ask(request, catalog)
+    :step_to(position) => @step_to(position)
+    :toggle_hold(feature) => {
+      @toggle_hold(feature)
+      true
+    }
+  }
 }

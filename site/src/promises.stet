@@ -1,0 +1,53 @@
+// The brief's three promises, proved for every catalog and every trail. The page calls nothing
+// here.
+import ./laptop { Feature, Laptop }
+import ./requests { Request }
+import ./trail { Move, Trail }
+
+// Asking for lighter gives a strictly lighter model, or says that no candidate is lighter, and
+// likewise for every other feature.
+pub fn asking_improves(edit trail: Trail, feature: Feature, catalog: [Laptop]) -> Bool {
+  spec before = old trail
+  spec current = before.here().model
+  claim result == before.candidates(catalog).any(other => other.beats(current, feature))
+  claim if result {
+    catalog.has(trail.here().model) and trail.here().model.beats(current, feature)
+  }
+
+  claim if not result { identical(trail, before) }
+
+  trail.make(:ask(:better(feature)), catalog)
+}
+
+// However many steps a feature is held for, it's no worse at the end than at the start.
+pub proof fn held_never_worsens(trail: Trail, feature: Feature, from: Int, to: Int) {
+  require 0 <= from <= to < trail.stops.size
+  require every i in from..to { trail.stops[i].held.has(feature) }
+  claim not trail.stops[from].model.beats(trail.stops[to].model, feature)
+
+  if from < to { held_never_worsens(trail, feature, from, to - 1) }
+}
+
+// A person leaves a stop by a request, and makes any moves further along the trail. When they step
+// back, the model, the holds and the candidates are exactly as they left them.
+pub fn stepping_back_restores(
+  edit trail: Trail,
+  request: Request,
+  moves: [Move],
+  catalog: [Laptop],
+) {
+  spec before = old trail
+  claim trail.here() == before.here()
+  claim trail.candidates(catalog) == before.candidates(catalog)
+
+  home = trail.position
+  if not trail.make(:ask(request), catalog) { return }
+  for move in moves {
+    invariant home < trail.position and trail.stops[..home + 1] == before.walked()
+
+    if move is :step_to(position) and position <= home { break }
+    _ = trail.make(move, catalog)
+  }
+
+  _ = trail.make(:step_to(home), catalog)
+}
