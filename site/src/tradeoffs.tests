@@ -1,0 +1,44 @@
+import ./catalog
+import ./samples { brick, feather, middling, tiny, trim, twin }
+
+test "two of the three lighter models cost more" {
+  expect common(middling, [feather, brick, tiny, twin, trim])
+    == [Pattern { tradeoff: Tradeoff { gains: [:weight], loss: :price }, gainers: 3, payers: 2 }]
+}
+
+test "one model isn't a pattern" {
+  expect common(middling, [tiny]).is_empty()
+  expect common(middling, []).is_empty()
+}
+
+test "a loss that most of the gainers escape isn't a tradeoff" {
+  free = Laptop { ..middling, grams: 1000 }
+  expect common(middling, [trim, feather, free, free]).size == 1
+  expect common(middling, [trim, feather, free, free, free]).is_empty()
+}
+
+test "a loss is paired with the gain that it goes with, and not just the most widespread" {
+  roomy = Laptop { ..middling, storage_gb: 1024 }
+  dear_and_roomy = Laptop { ..roomy, dollars: 1200 }
+  found = common(middling, [
+    roomy,
+    roomy,
+    roomy,
+    dear_and_roomy,
+    dear_and_roomy,
+    dear_and_roomy,
+    trim,
+    trim,
+  ])
+  expect found.map(pattern => pattern.tradeoff) == [Tradeoff { gains: [:weight], loss: :price }]
+}
+
+test "the catalog's models have a few tradeoffs, all different, the most common first" {
+  for id in 0..300 by 7 {
+    found = common(catalog.models[id], catalog.models)
+    expect 2 <= found.size <= 4
+    expect Set.of(found.map(pattern => pattern.tradeoff.loss)).size == found.size
+    expect Set.of(found.map(pattern => pattern.tradeoff.gains)).size == found.size
+    for i in 1..found.size { expect found[i - 1].payers >= found[i].payers }
+  }
+}
