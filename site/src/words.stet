@@ -1,0 +1,99 @@
+// How features, figures and requests are put into words.
+import ./laptop { Feature, Kind, Laptop }
+import ./requests { Request, Tradeoff }
+
+pub table title(feature: Feature) -> Str {
+  :price   => "Price"
+  :weight  => "Weight"
+  :battery => "Battery"
+  :screen  => "Screen"
+  :speed   => "Speed"
+  :memory  => "Memory"
+  :storage => "Storage"
+}
+
+pub table wish(feature: Feature) -> Str {
+  :price   => "Cheaper"
+  :weight  => "Lighter"
+  :battery => "Longer battery life"
+  :screen  => "Bigger screen"
+  :speed   => "Faster"
+  :memory  => "More memory"
+  :storage => "More storage"
+}
+
+pub table drawback(feature: Feature) -> Str {
+  :price   => "pricier"
+  :weight  => "heavier"
+  :battery => "with shorter battery life"
+  :screen  => "with a smaller screen"
+  :speed   => "slower"
+  :memory  => "with less memory"
+  :storage => "with less storage"
+}
+
+pub table kind_title(kind: Kind) -> Str {
+  :budget     => "Budget laptop"
+  :everyday   => "Everyday laptop"
+  :ultralight => "Ultralight"
+  :business   => "Business laptop"
+  :creator    => "Studio laptop"
+  :gaming     => "Gaming laptop"
+}
+
+// An amount with its unit, such as "1.45 kg".
+pub fn measure(feature: Feature, amount: Int) -> Text {
+  match feature {
+    :price => "${amount.with_commas()}"
+    :weight => if amount < 1000 { "{amount} g" } else { "{F64(amount) / 1000.0} kg" }
+    :battery => if amount < 60 { "{amount} min" } else { "{F64(amount) / 60.0} h" }
+    :screen => "{F64(amount) / 10.0}\u{2033}"
+    :speed => "{amount} pts"
+    :memory => "{amount} GB"
+    :storage => if amount < 1024 { "{amount} GB" } else { "{F64(amount) / 1024.0} TB" }
+  }
+}
+
+pub fn figure(model: Laptop, feature: Feature) -> Text { measure(feature, model.amount(feature)) }
+
+// What going from one model to another does to a feature, such as "100 g lighter".
+pub fn change(from: Laptop, to: Laptop, feature: Feature) -> Text {
+  rise = to.amount(feature) - from.amount(feature)
+  if rise == 0 { return "the same" }
+  "{measure(feature, rise.abs())} {comparative(feature, rise > 0)}"
+}
+
+table comparative(feature: Feature, is_more: Bool) -> Str {
+  :price   | true  => "more"
+  :price   | false => "less"
+  :weight  | true  => "heavier"
+  :weight  | false => "lighter"
+  :battery | true  => "more battery"
+  :battery | false => "less battery"
+  :screen  | true  => "bigger"
+  :screen  | false => "smaller"
+  :speed   | true  => "faster"
+  :speed   | false => "slower"
+  :memory  | true  => "more memory"
+  :memory  | false => "less memory"
+  :storage | true  => "more storage"
+  :storage | false => "less storage"
+}
+
+// A tradeoff's good side, such as "Faster and more memory".
+pub fn gains(tradeoff: Tradeoff) -> Text {
+  var text = ""
+  for i, gain in tradeoff.gains {
+    text += if i == 0 { "{wish(gain)}" } else { " and {wish(gain).lower_ascii()}" }
+  }
+
+  text
+}
+
+pub fn asked(request: Request) -> Text {
+  match request {
+    :better(feature) => wish(feature)
+    :trade(tradeoff) => "{gains(tradeoff)}, but {drawback(tradeoff.loss)}"
+    :model(_) => "Picked"
+  }
+}

@@ -1,0 +1,46 @@
+import ./samples { middling }
+
+const grand = Laptop {
+  ..middling,
+  dollars: 2250,
+  grams: 1950,
+  battery_minutes: 750,
+  screen_tenths: 156,
+  speed_points: 135,
+  memory_gb: 24,
+  storage_gb: 2048,
+}
+
+test "each figure has its unit" {
+  expect Feature.all.map(feature => figure(middling, feature)).join(" | ")
+    == "$1,000 | 1.5 kg | 10 h | 14\u{2033} | 100 pts | 16 GB | 512 GB"
+  expect Feature.all.map(feature => figure(grand, feature)).join(" | ")
+    == "$2,250 | 1.95 kg | 12.5 h | 15.6\u{2033} | 135 pts | 24 GB | 2 TB"
+}
+
+test "a change says how much, and which way" {
+  expect Feature.all.map(feature => change(middling, grand, feature)) == [
+    "$1,250 more",
+    "450 g heavier",
+    "2.5 h more battery",
+    "1.6\u{2033} bigger",
+    "35 pts faster",
+    "8 GB more memory",
+    "1.5 TB more storage",
+  ]
+  expect Feature.all.map(feature => change(grand, middling, feature)) == [
+    "$1,250 less",
+    "450 g lighter",
+    "2.5 h less battery",
+    "1.6\u{2033} smaller",
+    "35 pts slower",
+    "8 GB less memory",
+    "1.5 TB less storage",
+  ]
+  expect change(grand, grand, :price) == "the same"
+}
+
+test "a tradeoff reads as a phrase" {
+  expect asked(:trade(Tradeoff { gains: [:price, :weight], loss: :screen }))
+    == "Cheaper and lighter, but with a smaller screen"
+}
