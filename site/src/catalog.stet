@@ -9,6 +9,14 @@ const seed = 2027
 // A model's id is its position here.
 pub const models: List<Laptop> = invent_models()
 
+// A first visit starts here, since there's room to move in every direction.
+pub const most_typical = typical(models)
+
+// Returns the model that's closest to all the others in a group.
+fn typical(group: [Laptop]) -> Laptop {
+  group.min_by(model => group.sum(other => model.distance(other))) else panic("the group is empty")
+}
+
 // The parts that a kind of laptop is built from. Each pair is the least and the most.
 type Recipe {
   series: List<Text>,

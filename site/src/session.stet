@@ -1,0 +1,11 @@
+// The page's state, which is one trail and what follows from it.
+import ./catalog
+import ./trail { Move, Trail }
+
+pub var trail = Trail(catalog.most_typical)
+
+pub live here = @trail.here()
+pub live current = @here.model
+pub live candidates = @trail.candidates(catalog.models)
+
+pub fn make(move: Move) { _ = @trail.make(move, catalog.models) }

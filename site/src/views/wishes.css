@@ -1,0 +1,41 @@
+section { display: grid; gap: 0.45rem; align-content: space-between }
+
+.headings, .feature { display: grid; grid-template-columns: 7.2rem minmax(0, 1fr); gap: 0.6rem; align-items: center }
+.over-wish { display: grid; grid-template-columns: 10.5rem 1fr; padding-inline-start: 1rem }
+
+.figure { display: grid; grid-template-columns: 1.9rem 1fr; align-items: center; line-height: 1.25 }
+.figure :global(svg) { grid-row: span 2; width: 1.25rem; height: 1.25rem; color: var(--muted-foreground) }
+.figure small { color: var(--muted-foreground) }
+.figure b { font-size: 1.15rem; font-variant-numeric: tabular-nums; white-space: nowrap }
+
+/* There's room for two lines of costs, so that a button stays under the pointer between presses. */
+.wish {
+  display: grid;
+  grid-template: "title catch arrow" "gain catch arrow" / 10rem minmax(0, 1fr) 1rem;
+  gap: 0 0.5rem;
+  height: auto;
+  min-height: 4.1rem;
+  padding: 0.4rem 1rem;
+  border: 1px solid var(--rule);
+  background: var(--sheet);
+  font-weight: 400;
+  line-height: 1.35;
+  text-align: start;
+  white-space: normal;
+  transition: border-color 0.15s, box-shadow 0.15s;
+}
+
+.wish:hover { border-color: var(--gain); box-shadow: 0 2px 10px #0002 }
+.wish strong { grid-area: title; align-self: end; font-size: 1.02rem }
+.wish :global(svg) { grid-area: arrow; color: var(--gain) }
+.outcome { display: contents }
+.gain, .none { grid-area: gain; align-self: start; font-size: 0.82rem }
+.catch { grid-area: catch; font-size: 0.82rem }
+
+.wish[aria-disabled="true"] {
+  border: 1px dashed var(--rule);
+  background: none;
+  box-shadow: none;
+  color: var(--muted-foreground);
+  opacity: 1;
+}
