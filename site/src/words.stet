@@ -1,4 +1,5 @@
 // How features, figures and requests are put into words.
+import ./dead_ends { DeadEnd }
 import ./laptop { Feature, Kind, Laptop }
 import ./requests { Request, Tradeoff }
 
@@ -95,5 +96,13 @@ pub fn asked(request: Request) -> Text {
     :better(feature) => wish(feature)
     :trade(tradeoff) => "{gains(tradeoff)}, but {drawback(tradeoff.loss)}"
     :model(_) => "Picked"
+  }
+}
+
+pub fn why_none(dead_end: DeadEnd) -> Text {
+  match dead_end {
+    :unbeaten => "Nothing in the catalog beats it."
+    :held_back(count) => "What you're holding rules out {count.with_noun("model", "models")}."
+    :already_seen => "Only an earlier stop on your trail beats it."
   }
 }

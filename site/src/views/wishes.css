@@ -1,12 +1,16 @@
 section { display: grid; gap: 0.45rem; align-content: space-between }
 
-.headings, .feature { display: grid; grid-template-columns: 7.2rem minmax(0, 1fr); gap: 0.6rem; align-items: center }
+.headings, .feature { display: grid; grid-template-columns: 6.6rem 6rem minmax(0, 1fr); gap: 0.6rem; align-items: center }
 .over-wish { display: grid; grid-template-columns: 10.5rem 1fr; padding-inline-start: 1rem }
 
 .figure { display: grid; grid-template-columns: 1.9rem 1fr; align-items: center; line-height: 1.25 }
 .figure :global(svg) { grid-row: span 2; width: 1.25rem; height: 1.25rem; color: var(--muted-foreground) }
 .figure small { color: var(--muted-foreground) }
 .figure b { font-size: 1.15rem; font-variant-numeric: tabular-nums; white-space: nowrap }
+
+.hold { width: 5rem; border-color: var(--rule); border-radius: 2rem; background: none; box-shadow: none; color: var(--muted-foreground) }
+.hold:hover { border-color: var(--foreground); color: var(--foreground) }
+.hold[aria-pressed="true"] { border-color: var(--foreground); background: var(--foreground); color: var(--paper) }
 
 /* There's room for two lines of costs, so that a button stays under the pointer between presses. */
 .wish {

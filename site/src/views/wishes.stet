@@ -1,5 +1,7 @@
 // A row for each feature, with the button that asks for it to be better.
 import icons { Icon }
+import ../catalog
+import ../dead_ends
 import ../laptop { Feature }
 import ../requests { Request }
 import ../session
@@ -10,11 +12,13 @@ pub view Wishes() {
   <section aria-label="Requests">
     <div class="headings eyebrow" aria-hidden="true">
       <span>"This one has"</span>
+      <span>"Never worse"</span>
       <span class="over-wish"><span>"Like this, but…"</span><span>"The catch"</span></span>
     </div>
     for feature in Feature.all {
       <div class="feature" id="feature-{feature.name}">
         <Figure feature={feature}/>
+        <Hold feature={feature}/>
         <Wish feature={feature}/>
       </div>
     }
@@ -38,6 +42,19 @@ view Figure(feature: Feature) {
   </div>
 }
 
+view Hold(feature: Feature) {
+  live is_held = session.here.held.has(feature)
+
+  <button
+    class="hold small"
+    aria-label="Hold {feature.name}"
+    aria-pressed={@is_held}
+    on.click={session.make(:toggle_hold(feature))}
+  >
+    if @is_held { <Icon name={icons.lock}/> "Held" } else { <Icon name={icons.lock_open}/> "Hold" }
+  </button>
+}
+
 view Wish(feature: Feature) {
   live request = Request.better(feature)
   live offer = @request.offer(session.current, session.candidates)
@@ -56,8 +73,9 @@ view Wish(feature: Feature) {
         <span class="gain">{words.change(session.current, offer.model, feature)}</span>
         <span class="catch"><Costs offer={offer}/></span>
         <Icon name={icons.arrow_right}/>
-      } else {
+      } else if dead_ends.explain(session.trail, feature, catalog.models) is some(dead_end) {
         <span class="none">"There is none"</span>
+        <span class="catch">{words.why_none(dead_end)}</span>
       }
     </span>
   </button>

@@ -1,5 +1,5 @@
 import test_tabs { css, open_tab }
-import ../reading { shown_model }
+import ../reading { click_each, shown_model }
 
 with test_tabs
 
@@ -36,4 +36,32 @@ test "a cost is marked once no match avoids it" {
   tab.click("Lighter")
   expect tab.texts(css("#feature-weight .unavoidable"))
     == ["1.7\u{2033} smaller", "256 GB less storage"]
+}
+
+test "with the price held, no press of Lighter costs more" {
+  tab = open_tab("/")
+  tab.click("Hold price")
+  for price in ["$1,049", "$949", "$849", "$499", "$449", "$449"] {
+    tab.click("Lighter")
+    expect tab.texts(css("#feature-price .figure b")) == [price]
+  }
+
+  expect tab.attribute("Hold price", "aria-pressed") == "true"
+}
+
+test "a hold that's pressed twice is let go" {
+  tab = open_tab("/")
+  click_each(tab, ["Hold price", "Hold price", "Lighter"])
+  expect shown_model(tab) == "Halden Loaf 14 Mk 7"
+}
+
+test "a dead end says why, and opens again when the holds are let go" {
+  tab = open_tab("/")
+  click_each(tab, ["Hold price", "Hold screen", "Hold speed", "Lighter", "Longer battery life"])
+  expect tab.count(css(".none")) == 7
+  expect tab.texts(css("#feature-screen .catch")) == ["What you're holding rules out 136 models."]
+  tab.click("Bigger screen")
+  expect shown_model(tab) == "Tuppence Plus 14"
+  click_each(tab, ["Hold price", "Hold screen", "Hold speed"])
+  expect tab.count(css(".none")) == 0
 }
