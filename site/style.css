@@ -17,6 +17,7 @@
 
 html { background: var(--paper) }
 
+h2, p { margin: 0 }
 h2 { font-family: var(--font-heading); font-size: 1.6rem; font-weight: 600; letter-spacing: -0.01em }
 
 .gain { color: var(--gain) }

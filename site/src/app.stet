@@ -1,4 +1,4 @@
-import ./session
+import ./views/stage { Stage }
 import ./views/wishes { Wishes }
 
 view Page() {
@@ -10,7 +10,7 @@ view Page() {
       </hgroup>
     </header>
     <div class="counter">
-      <h2 id="current">{session.current.name}</h2>
+      <Stage/>
       <Wishes/>
     </div>
   </main>

@@ -6,6 +6,7 @@ pub var trail = Trail(catalog.most_typical)
 
 pub live here = @trail.here()
 pub live current = @here.model
+pub live previous = @trail.stops.get(@trail.position - 1)?.model
 pub live candidates = @trail.candidates(catalog.models)
 
 pub fn make(move: Move) { _ = @trail.make(move, catalog.models) }

@@ -8,7 +8,7 @@ section { display: grid; gap: 0.45rem; align-content: space-between }
 .figure small { color: var(--muted-foreground) }
 .figure b { font-size: 1.15rem; font-variant-numeric: tabular-nums; white-space: nowrap }
 
-.hold { width: 5rem; border-color: var(--rule); border-radius: 2rem; background: none; box-shadow: none; color: var(--muted-foreground) }
+.hold { width: 5rem; border: 1px solid var(--rule); border-radius: 2rem; background: none; box-shadow: none; color: var(--muted-foreground) }
 .hold:hover { border-color: var(--foreground); color: var(--foreground) }
 .hold[aria-pressed="true"] { border-color: var(--foreground); background: var(--foreground); color: var(--paper) }
 

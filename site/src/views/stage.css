@@ -1,0 +1,45 @@
+section { overflow: hidden; border: 1px solid var(--rule); border-radius: 16px; background: var(--sheet) }
+
+.scene { display: block; width: 100%; background: radial-gradient(circle at 50% 45%, light-dark(#fdf6e3, #4a453a), light-dark(#f0dfbb, #2d2a24)) }
+.scene text { fill: #2a2620; font-weight: 700; text-anchor: middle }
+.table { fill: light-dark(#d3b68a, #54432c) }
+.steel { fill: #a5aaad }
+.housing { fill: #1d6f68 }
+.face { fill: #f4f7ea }
+.mark { stroke: #2a2620 }
+.needle { stroke: #c2410c; stroke-width: 3; stroke-linecap: round }
+.reading { font-size: 19px }
+
+.tag, .needle { transition: translate 0.45s, rotate 0.8s; transition-timing-function: cubic-bezier(0.3, 1.4, 0.5, 1) }
+.tag text { font-size: 15px }
+.tag circle { fill: #8a6a3b }
+.paper { fill: #ffd666; filter: drop-shadow(0 1px 1px #0004) }
+.string { stroke: #8a6a3b; stroke-width: 1.3 }
+.swing { rotate: 42deg; animation: swing 0.9s ease-out }
+
+@keyframes swing {
+  0% { rotate: 20deg }
+  40% { rotate: 56deg }
+  70% { rotate: 36deg }
+}
+
+.caption { display: grid; gap: 0.35rem; align-content: start; padding: 1rem 1.25rem }
+h2 { outline: none; line-height: 1.15 }
+
+.changes { display: grid; grid-template-columns: 1fr 1fr; gap: 0 0.5rem; margin: 0; padding: 0; list-style: none; font-weight: 500 }
+.changes li::before { margin-inline-end: 0.4rem; font-size: 0.7em }
+.gain::before { content: "▲" / "Better:" }
+.loss::before { content: "▼" / "Worse:" }
+
+/* The caption has room for the longest list of changes, so that the buttons below it stay put. */
+@media (max-width: 66rem) {
+  .caption { min-height: 12.6rem }
+}
+
+@media (40rem < width <= 66rem) {
+  section { display: grid; grid-template-columns: 19rem 1fr }
+}
+
+@media (prefers-reduced-motion: reduce) {
+  .tag, .needle, .swing { transition: none; animation: none }
+}
