@@ -1,3 +1,4 @@
+import ./views/footsteps { Footsteps }
 import ./views/stage { Stage }
 import ./views/wishes { Wishes }
 
@@ -9,6 +10,7 @@ view Page() {
         <p>"Say what's wrong with this laptop, and see what it costs to put it right."</p>
       </hgroup>
     </header>
+    <Footsteps/>
     <div class="counter">
       <Stage/>
       <Wishes/>

@@ -10,3 +10,5 @@ pub live previous = @trail.stops.get(@trail.position - 1)?.model
 pub live candidates = @trail.candidates(catalog.models)
 
 pub fn make(move: Move) { _ = @trail.make(move, catalog.models) }
+
+pub fn step_by(stops: Int) { make(:step_to(@trail.position + stops)) }

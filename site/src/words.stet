@@ -99,6 +99,11 @@ pub fn asked(request: Request) -> Text {
   }
 }
 
+// A stop's number, and how it was reached.
+pub fn arrival(position: Int, request: Request) -> Text {
+  if position == 0 { "1. Start" } else { "{position + 1}. {asked(request)}" }
+}
+
 pub fn why_none(dead_end: DeadEnd) -> Text {
   match dead_end {
     :unbeaten => "Nothing in the catalog beats it."

@@ -1,0 +1,37 @@
+import test_tabs { css, open_tab }
+import ../reading { click_each, first_model, shown_model }
+
+with test_tabs
+
+test "the trail lists each request, and the count of candidates follows it" {
+  tab = open_tab("/")
+  expect tab.is_disabled("Back") and tab.is_disabled("Forward")
+  expect tab.texts(css("#remaining")) == ["299"]
+  tab.click("Hold price")
+  expect tab.texts(css("#remaining")) == ["103"]
+  click_each(tab, ["Lighter", "Lighter"])
+  expect tab.texts(css("#remaining")) == ["92"]
+  expect tab.texts(css(".stop small")) == ["1. Start", "2. Lighter", "3. Lighter"]
+  expect tab.texts(css(".stop span"))
+    == [first_model, "Marlow Porch 14 Mk 4", "Halden Loaf 14 Mk 6"]
+}
+
+test "stepping back restores the holds, the count and every offer" {
+  tab = open_tab("/")
+  tab.click("Hold price")
+  offers = tab.texts(css(".feature"))
+  click_each(tab, ["Lighter", "Hold price", "Hold battery", "Faster", "Stop 1: {first_model}"])
+  expect tab.texts(css(".feature")) == offers
+  expect tab.texts(css("#remaining")) == ["103"]
+}
+
+test "Forward undoes Back, until something new is asked for" {
+  tab = open_tab("/")
+  click_each(tab, ["Lighter", "Cheaper", "Back", "Back"])
+  expect tab.count(css(".stop.ahead")) == 2
+  tab.click("Forward")
+  expect shown_model(tab) == "Halden Loaf 14 Mk 7"
+  click_each(tab, ["Back", "Faster"])
+  expect tab.texts(css(".stop small")) == ["1. Start", "2. Faster"]
+  expect tab.is_disabled("Forward")
+}
