@@ -9,6 +9,8 @@
   --paper: light-dark(#f7f3ec, #181715);
   --sheet: light-dark(#fffefb, #23211e);
   --rule: light-dark(#e2dacb, #3b3833);
+  --wall: light-dark(#f0dfbb, #2d2a24);
+  --lamplight: light-dark(#fdf6e3, #5a5344);
   --gain: light-dark(#12665e, #74d6c7);
   --gain-wash: light-dark(#dff1ec, #173834);
   --loss: light-dark(#a53d17, #f5a583);
@@ -30,3 +32,6 @@ h2 { font-family: var(--font-heading); font-size: 1.6rem; font-weight: 600; lett
   letter-spacing: 0.07em;
   text-transform: uppercase;
 }
+
+.part { display: grid; grid-template-columns: minmax(0, 1fr); gap: 0.8rem; margin-block-start: 1.2rem }
+.notice { padding: 1.5rem; border: 1px dashed var(--rule); border-radius: var(--radius); color: var(--muted-foreground); text-align: center }

@@ -1,9 +1,10 @@
+import ./views/deals { Deals }
 import ./views/footsteps { Footsteps }
 import ./views/stage { Stage }
 import ./views/wishes { Wishes }
 
 view Page() {
-  <main>
+  <main id="top">
     <header>
       <hgroup>
         <h1>"Like this, but " <em>"lighter"</em></h1>
@@ -15,5 +16,6 @@ view Page() {
       <Stage/>
       <Wishes/>
     </div>
+    <Deals/>
   </main>
 }

@@ -12,3 +12,10 @@ pub live candidates = @trail.candidates(catalog.models)
 pub fn make(move: Move) { _ = @trail.make(move, catalog.models) }
 
 pub fn step_by(stops: Int) { make(:step_to(@trail.position + stops)) }
+
+// This is for controls that are far enough down the page for the model to be out of sight.
+pub fn make_and_show(move: Move) {
+  make(move)
+  Window.focus("current")
+  Window.scroll_to("top")
+}

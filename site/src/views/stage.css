@@ -1,6 +1,6 @@
 section { overflow: hidden; border: 1px solid var(--rule); border-radius: 16px; background: var(--sheet) }
 
-.scene { display: block; width: 100%; background: radial-gradient(circle at 50% 45%, light-dark(#fdf6e3, #4a453a), light-dark(#f0dfbb, #2d2a24)) }
+.scene { display: block; width: 100%; background: radial-gradient(circle at 50% 45%, var(--lamplight), var(--wall)) }
 .scene text { fill: #2a2620; font-weight: 700; text-anchor: middle }
 .table { fill: light-dark(#d3b68a, #54432c) }
 .steel { fill: #a5aaad }

@@ -1,0 +1,62 @@
+// A card for each of the common tradeoffs.
+import ../requests { Request }
+import ../session
+import ../tradeoffs { Pattern }
+import ../words
+import ./costs { Costs }
+import ./portrait { Thumbnail }
+
+pub view Deals() {
+  live patterns = tradeoffs.common(session.current, session.candidates)
+
+  <section class="part" aria-labelledby="deals-title">
+    <hgroup>
+      <h2 id="deals-title">"Or make a trade"</h2>
+      <p>"These tradeoffs are common among the models that are still in the running."</p>
+    </hgroup>
+    if @patterns.is_empty() {
+      <p class="notice">"The models that are left have no tradeoff in common."</p>
+    }
+    <div class="deals">
+      for i, pattern in @patterns key i { <Deal pattern={pattern} position={i}/> }
+    </div>
+  </section>
+}
+
+view Deal(pattern: Pattern, position: Int) {
+  live tradeoff = pattern.tradeoff
+  live request = Request.trade(@tradeoff)
+  live offer = @request.offer(session.current, session.candidates)
+
+  <button
+    class="deal"
+    aria-label={words.asked(@request)}
+    aria-describedby="deal-{position}"
+    on.click={session.make_and_show(:ask(@request))}
+  >
+    <strong>
+      <span class="gain">"{words.gains(@tradeoff)}, "</span>
+      <span class="loss">"but {words.drawback(@tradeoff.loss)}"</span>
+    </strong>
+    <span class="details" id="deal-{position}">
+      <span class="share">
+        <span class="bar">
+          <span style.width="{pattern.payers * 100 / pattern.gainers}%"></span>
+        </span>
+        "{pattern.payers} of the {pattern.gainers} that gain this have that catch"
+      </span>
+      if @offer is some(offer) {
+        <span class="closest">
+          <Thumbnail model={offer.model}/>
+          <b>{offer.model.name}</b>
+          <small class="gain">
+            {@tradeoff.gains
+              .map(gain => words.change(session.current, offer.model, gain))
+              .join(", ")}
+          </small>
+        </span>
+        <Costs offer={offer}/>
+      }
+    </span>
+  </button>
+}

@@ -1,0 +1,39 @@
+import test_tabs { BrowserTab, css, open_tab }
+import ../reading { click_each, shown_model }
+
+with test_tabs
+
+fn shares(tab: BrowserTab) -> List<Text> {
+  tab.texts(css(".share")).map(text => text.replace(" that gain this have that catch", ""))
+}
+
+test "each card says how common its tradeoff is, and leads to the model that it shows" {
+  tab = open_tab("/")
+  expect tab.texts(css(".deal strong")) == [
+    "Faster, but pricier",
+    "Bigger screen, but heavier",
+    "Lighter, but with a smaller screen",
+    "Cheaper, but slower",
+  ]
+  expect shares(tab) == ["152 of the 166", "127 of the 136", "94 of the 112", "83 of the 100"]
+  expect tab.texts(css("#deal-3 .closest")) == ["Marlow Porch 14 Mk 5 $100 less"]
+  expect tab.texts(css("#deal-3 .cost")) == ["15 pts slower", "256 GB less storage"]
+  expect tab.attribute(css("#deal-3 .bar span"), "style") == "width: 83%;"
+  tab.click("Cheaper, but slower")
+  expect shown_model(tab) == "Marlow Porch 14 Mk 5"
+  expect tab.is_focused(css("#current"))
+}
+
+test "the tradeoffs count only the candidates, and never give up what's held" {
+  tab = open_tab("/")
+  tab.click("Hold price")
+  expect shares(tab)[..2] == ["39 of the 40", "34 of the 39"]
+  expect not tab.has_text(css(".deals"), "pricier")
+}
+
+test "with no candidates, a sentence stands in for the cards" {
+  tab = open_tab("/")
+  click_each(tab, ["Hold price", "Hold screen", "Hold speed", "Lighter", "Longer battery life"])
+  expect tab.count(css(".deal")) == 0
+  expect tab.is_visible("The models that are left have no tradeoff in common.")
+}
