@@ -1,3 +1,4 @@
+import ./views/comparison { Comparison }
 import ./views/deals { Deals }
 import ./views/footsteps { Footsteps }
 import ./views/stage { Stage }
@@ -17,5 +18,6 @@ view Page() {
       <Wishes/>
     </div>
     <Deals/>
+    <Comparison/>
   </main>
 }

@@ -1,7 +1,8 @@
 nav { display: grid; grid-template-columns: auto minmax(0, 1fr) auto; gap: 0.5rem 1rem; align-items: center; --gap: 0.3rem }
 
-ol { display: flex; height: 3.9rem; align-items: center; margin: 0; padding: 0 3px; overflow: auto hidden; list-style: none; scrollbar-width: thin }
+ol { display: flex; flex-wrap: nowrap; gap: 0; height: 3.9rem; align-items: center; margin: 0; padding: 0 3px; overflow: auto hidden; list-style: none; scrollbar-width: thin }
 li { display: flex; flex: none; align-items: center; margin: 0 }
+li::before { content: none }
 li::after { flex: none; width: 10px; border-top: 2px solid var(--rule); content: "" }
 li:last-child::after { border-color: transparent }
 

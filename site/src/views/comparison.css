@@ -1,0 +1,11 @@
+th { height: auto; padding-block: 0.6rem; vertical-align: top }
+
+.heading { display: grid; justify-content: start; gap: 0.1rem; width: 10rem; text-align: start; white-space: normal; --thumbnail-width: 6.5rem }
+.heading b { color: var(--foreground) }
+.heading:hover b { text-decoration: underline }
+
+.entry { display: grid; line-height: 1.3 }
+.entry b { display: flex; align-items: center; gap: 0.35rem }
+small:not(.gain, .loss) { color: var(--muted-foreground) }
+
+.comparison :global(:is(th, td):has(.present)) { background: var(--gain-wash) }

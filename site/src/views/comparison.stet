@@ -1,0 +1,93 @@
+// The trail's models side by side, with a column for each stop.
+import fields
+import icons { Icon }
+import extra/data_table
+import ../laptop { Feature }
+import ../session
+import ../trail { Stop }
+import ../words
+import ./portrait { Thumbnail }
+
+data Line { feature: Feature }
+Line is fields.Fields
+
+pub view Comparison() {
+  live stops = session.trail.stops
+  live lines = Feature.all.map(feature => Line { feature })
+  live table = data_table.table(@lines, line => "{line.feature.name}", columns_for(@stops))
+
+  <section class="part comparison" aria-labelledby="comparison-title">
+    <hgroup>
+      <h2 id="comparison-title">"Side by side"</h2>
+      <p>
+        if @stops.size == 1 {
+          "Each model that you move to will line up here, beside this one."
+        } else {
+          "Every stop on your trail, measured against the one that you're on."
+        }
+      </p>
+    </hgroup>
+    <div class="panel">
+      <data_table.Table table={@table} label="Side by side" cards={false} class="pin-first">
+        view header(index, _column) {
+          <th scope="col">
+            if @stops.get(index - 1) is some(stop) {
+              <Heading stop={stop} position={index - 1}/>
+            } else {
+              <span class="sr-only">"Feature"</span>
+            }
+          </th>
+        }
+        view cell(line, field) {
+          if field.to_int() is some(position) and @stops.get(position) is some(stop) {
+            <Entry stop={stop} feature={line.feature}/>
+          } else {
+            {words.title(line.feature)}
+          }
+        }
+      </data_table.Table>
+    </div>
+  </section>
+}
+
+// A stop's column is named by its position on the trail.
+fn columns_for(stops: [Stop]) -> List<data_table.Column> {
+  var columns: List<data_table.Column> = [data_table.column("feature", "Feature", sortable: false)]
+  for position, stop in stops {
+    columns.push(data_table.column("{position}", stop.model.name, has_data: false))
+  }
+
+  columns
+}
+
+view Heading(stop: Stop, position: Int) {
+  <button
+    class="plain heading"
+    class.present={position == session.trail.position}
+    aria-label="Return to {stop.model.name}"
+    on.click={session.make_and_show(:step_to(position))}
+  >
+    <Thumbnail model={stop.model}/>
+    <b>{stop.model.name}</b>
+    <small>{words.arrival(position, stop.request)}</small>
+  </button>
+}
+
+view Entry(stop: Stop, feature: Feature) {
+  <div class="entry" class.present={stop.model == session.current}>
+    <b>
+      {words.figure(stop.model, feature)}
+      if stop.held.has(feature) {
+        <span role="img" aria-label="held"><Icon name={icons.lock}/></span>
+      }
+    </b>
+    if stop.model != session.current {
+      <small
+        class.gain={stop.model.beats(session.current, feature)}
+        class.loss={session.current.beats(stop.model, feature)}
+      >
+        {words.change(session.current, stop.model, feature)}
+      </small>
+    }
+  </div>
+}
