@@ -1,6 +1,7 @@
 import ./views/comparison { Comparison }
 import ./views/deals { Deals }
 import ./views/footsteps { Footsteps }
+import ./views/remaining { Remaining }
 import ./views/stage { Stage }
 import ./views/wishes { Wishes }
 
@@ -19,5 +20,6 @@ view Page() {
     </div>
     <Deals/>
     <Comparison/>
+    <Remaining/>
   </main>
 }

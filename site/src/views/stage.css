@@ -26,7 +26,7 @@ section { overflow: hidden; border: 1px solid var(--rule); border-radius: 16px; 
 .caption { display: grid; gap: 0.35rem; align-content: start; padding: 1rem 1.25rem }
 h2 { outline: none; line-height: 1.15 }
 
-.changes { display: grid; grid-template-columns: 1fr 1fr; gap: 0 0.5rem; margin: 0; padding: 0; list-style: none; font-weight: 500 }
+.changes { display: grid; grid-template-columns: repeat(auto-fill, minmax(9.5rem, 1fr)); gap: 0 0.5rem; margin: 0; padding: 0; list-style: none; font-weight: 500 }
 .changes li::before { margin-inline-end: 0.4rem; font-size: 0.7em }
 .gain::before { content: "▲" / "Better:" }
 .loss::before { content: "▼" / "Worse:" }

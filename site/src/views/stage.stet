@@ -21,7 +21,7 @@ pub view Stage() {
   </section>
 }
 
-view Changes(from: Laptop, to: Laptop) {
+pub view Changes(from: Laptop, to: Laptop) {
   <p class="muted">"Next to the {from.name}:"</p>
   <ul class="changes">
     for feature in to.advantages(from) { <li class="gain">{words.change(from, to, feature)}</li> }

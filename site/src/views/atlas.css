@@ -1,0 +1,35 @@
+.atlas { display: grid; grid-template-columns: minmax(0, 1fr) 15rem; gap: 1rem; --dot: #d9962b; --faint: #9c958880 }
+select { width: auto }
+
+.key { display: flex; flex-wrap: wrap; gap: 0 1rem; margin-block: 0; padding: 0; color: var(--muted-foreground); font-size: 0.78rem; list-style: none }
+.key li { margin: 0 }
+.key li::before { display: inline-block; width: 0.6rem; height: 0.6rem; margin-inline-end: 0.35rem; border-radius: 50%; content: "" }
+.of-trail::before { background: var(--gain) }
+.of-candidates::before { background: var(--dot) }
+.of-ruled-out::before { background: var(--faint) }
+
+.plot { padding: 1.2rem 1.3rem 1.6rem 3.3rem }
+.plot svg { display: block; width: 100%; height: 24rem; overflow: visible }
+.grid { stroke: var(--rule) }
+.tick { fill: var(--muted-foreground); font-size: 0.72rem }
+.across { text-anchor: middle }
+.up { text-anchor: end }
+
+.ruled-out { fill: var(--faint) }
+
+/* The clear stroke makes a dot easier to hit. */
+.candidate { fill: var(--dot); fill-opacity: 0.75; stroke: transparent; stroke-width: 6; cursor: pointer }
+.candidate:hover, .picked { fill-opacity: 1; stroke: var(--foreground) }
+
+.route { pointer-events: none }
+.route line { stroke: var(--gain); stroke-width: 2 }
+.route circle { fill: var(--gain); stroke: var(--sheet); stroke-width: 1.5 }
+.route text { fill: var(--sheet); font-size: 10px; font-weight: 700; text-anchor: middle }
+
+aside { display: grid; gap: 0.5rem; align-content: center; padding: 1rem; border-radius: var(--radius); background: var(--paper); --thumbnail-width: 13rem }
+h3 { margin: 0 }
+
+@media (max-width: 50rem) {
+  .atlas { grid-template-columns: minmax(0, 1fr) }
+  .across:nth-of-type(odd) { opacity: 0 }
+}

@@ -1,0 +1,113 @@
+// A map of the whole catalog by two features, with the trail drawn across it.
+import ../axes { Axis }
+import ../catalog
+import ../laptop { Feature, Laptop }
+import ../session
+import ../words
+import ./portrait { Thumbnail }
+import ./stage { Changes }
+
+pub view Atlas() {
+  var across = Feature.price
+  var up = Feature.weight
+  var picked_id: Int? = none
+  live picked = session.candidates.first_where(model => model.id == @picked_id)
+
+  <div class="atlas">
+    <div>
+      <div class="row">
+        <AxisChoice label="Up" feature={edit @up}/>
+        "against"
+        <AxisChoice label="Across" feature={edit @across}/>
+        <ul class="key end">
+          <li class="of-trail">"Your trail"</li>
+          <li class="of-candidates">"In the running"</li>
+          <li class="of-ruled-out">"Ruled out by a hold"</li>
+        </ul>
+      </div>
+      <Plot
+        across={Axis(@across, catalog.models)}
+        up={Axis(@up, catalog.models)}
+        picked_id={edit @picked_id}
+      />
+    </div>
+    <aside aria-label="The model that you picked">
+      if @picked is some(model) {
+        <Thumbnail model={model}/>
+        <h3>{model.name}</h3>
+        <Changes from={session.current} to={model}/>
+        <button class="primary" on.click={session.make_and_show(:ask(:model(model.id)))}>
+          "Go to this one"
+        </button>
+      } else {
+        <p class="muted">
+          "Each dot is a laptop. Press one that's in the running to see how it compares."
+        </p>
+      }
+    </aside>
+  </div>
+}
+
+view AxisChoice(label: Str, edit feature: Feature) {
+  <select aria-label={label} value={edit @feature}>
+    for choice in Feature.all {
+      <option value={choice.name}>{words.title(choice)}</option>
+    }
+  </select>
+}
+
+// Positions are percentages, so that the dots and the text keep their size on any screen.
+fn x_of(axis: Axis, model: Laptop) -> F64 { axis.percent(model.amount(axis.feature)) }
+
+fn y_of(axis: Axis, model: Laptop) -> F64 { 100.0 - x_of(axis, model) }
+
+view Plot(across: Axis, up: Axis, edit picked_id: Int?) {
+  <div class="plot">
+    <svg role="img" aria-label="Every model's {up.feature.name} against its {across.feature.name}">
+      <Grid across={across} up={up}/>
+      for model in catalog.models if not session.here.allows(model) {
+        <circle class="ruled-out" cx="{x_of(across, model)}%" cy="{y_of(up, model)}%" r="2.5"/>
+      }
+      for model in session.candidates {
+        <circle
+          class="candidate"
+          class.picked={model.id == @picked_id}
+          id="dot-{model.id}"
+          cx="{x_of(across, model)}%"
+          cy="{y_of(up, model)}%"
+          r="4.5"
+          on.click={@picked_id = model.id}
+        />
+      }
+      <Route across={across} up={up}/>
+    </svg>
+  </div>
+}
+
+view Grid(across: Axis, up: Axis) {
+  for tick in across.ticks() {
+    x = across.percent(tick)
+    <line class="grid" x1="{x}%" x2="{x}%" y1="0" y2="100%"/>
+    <text class="tick across" x="{x}%" y="100%" dy="18">{words.measure(across.feature, tick)}</text>
+  }
+  for tick in up.ticks() {
+    y = 100.0 - up.percent(tick)
+    <line class="grid" x1="0" x2="100%" y1="{y}%" y2="{y}%"/>
+    <text class="tick up" x="-8" y="{y}%" dy="4">{words.measure(up.feature, tick)}</text>
+  }
+}
+
+view Route(across: Axis, up: Axis) {
+  live points = session.trail.walked().map(stop => (x_of(across, stop.model), y_of(up, stop.model)))
+
+  <g class="route">
+    for i in 1..@points.size {
+      (from, to) = (@points[i - 1], @points[i])
+      <line x1="{from.0}%" y1="{from.1}%" x2="{to.0}%" y2="{to.1}%"/>
+    }
+    for i, point in @points key i {
+      <circle cx="{point.0}%" cy="{point.1}%" r={if i == @points.size - 1 { 11 } else { 8 }}/>
+      <text x="{point.0}%" y="{point.1}%" dy="3.5">{i + 1}</text>
+    }
+  </g>
+}

@@ -1,0 +1,43 @@
+import test_tabs { BrowserTab, css, open_tab }
+import ../reading { click_each, shown_model }
+
+with test_tabs
+
+fn percents(tab: BrowserTab, selector: Str, names: [Str]) -> List<F64?> {
+  names.map(
+    name => (tab.attribute(css(selector), name) else "").replace("%", "").to_float()?.round()
+  )
+}
+
+test "a dot sits at its model's figures on the chosen axes" {
+  tab = open_tab("/")
+  expect tab.texts(css(".tick.across")).join(" ")
+    == "$0 $500 $1,000 $1,500 $2,000 $2,500 $3,000 $3,500"
+  expect tab.texts(css(".tick.up")).join(" ") == "500 g 1 kg 1.5 kg 2 kg 2.5 kg 3 kg 3.5 kg"
+
+  // This model costs $2,299, weighs 2.8 kg and has 260 points of speed.
+  expect percents(tab, "#dot-23", ["cx", "cy"]) == [66.0, 23.0]
+  tab.type("Across", "speed")
+  expect tab.texts(css(".tick.across")).last() == "300 pts"
+  expect percents(tab, "#dot-23", ["cx", "cy"]) == [87.0, 23.0]
+}
+
+test "the route joins the stops that have been walked" {
+  tab = open_tab("/")
+  tab.click(css("#dot-23"))
+  expect tab.texts(css("aside .loss")) == ["$1,250 more", "1.3 kg heavier", "2.5 h less battery"]
+  tab.click("Go to this one")
+  expect shown_model(tab) == "Tuppence Riot 16"
+  expect percents(tab, ".route line", ["x1", "y1", "x2", "y2"]) == [30.0, 67.0, 66.0, 23.0]
+  tab.click("Back")
+  expect tab.count(css(".route line")) == 0
+}
+
+test "a hold greys out the dots that it rules out, even one that was picked" {
+  tab = open_tab("/")
+  tab.click(css("#dot-23"))
+  expect tab.is_visible("Go to this one")
+  tab.click("Hold price")
+  expect not tab.is_visible("Go to this one")
+  expect tab.count(css(".candidate")) == 103 and tab.count(css(".ruled-out")) == 196
+}
