@@ -1,0 +1,36 @@
+import test_tabs { css, open_tab, wait }
+import ../reading { click_each, shown_model }
+
+with test_tabs
+
+test "a model can be found by name, and gone to" {
+  tab = open_tab("/")
+  tab.click("List")
+  tab.type(css("input[type=search]"), "Wisp 11 Mk 2")
+  wait(1s)
+  expect tab.texts(css("[role=tabpanel] tbody td")).join(" | ")
+    == "Quill Wisp 11 Mk 2 | $1,699 | 850 g | 19.5 h | 11.6\u{2033} | 105 pts | 16 GB | 256 GB"
+  expect tab.texts(css("[role=tabpanel] .gain")) == ["850 g", "19.5 h", "105 pts"]
+  tab.click("Quill Wisp 11 Mk 2")
+  expect shown_model(tab) == "Quill Wisp 11 Mk 2"
+}
+
+test "stepping back lists exactly the earlier candidates, in the same order" {
+  tab = open_tab("/")
+  click_each(tab, ["List", "Hold price", "Hold screen", "Hold speed"])
+  names = tab.texts(css("tbody .link"))
+  expect names.size == 14
+  click_each(tab, ["Lighter", "Longer battery life"])
+  expect tab.is_visible("Nothing is left. Let go of a hold, or step back.")
+  click_each(tab, ["Hold price", "Back", "Back"])
+  expect tab.texts(css("tbody .link")) == names
+}
+
+test "each column sorts by the feature that it shows" {
+  model = catalog.most_typical
+  for field in fields.values(row_for(model)) {
+    if Feature.from_name(field.name) is some(feature) {
+      expect field.value == :int(model.amount(feature))
+    }
+  }
+}
