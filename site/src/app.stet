@@ -1,3 +1,4 @@
+import widgets/toasts
 import ./views/comparison { Comparison }
 import ./views/deals { Deals }
 import ./views/footsteps { Footsteps }
@@ -21,5 +22,6 @@ view Page() {
     <Deals/>
     <Comparison/>
     <Remaining/>
+    <toasts.ToastList/>
   </main>
 }

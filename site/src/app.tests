@@ -1,5 +1,5 @@
 import test_tabs { css, open_tab }
-import ./reading { first_model, shown_model }
+import ./reading { click_each, first_model, shown_model }
 
 with test_tabs
 
@@ -8,4 +8,20 @@ test "the page opens on a typical model, with its figures" {
   expect shown_model(tab) == first_model
   expect tab.texts(css(".figure b")).join(" | ")
     == "$1,049 | 1.5 kg | 8.5 h | 14.5\u{2033} | 100 pts | 16 GB | 512 GB"
+}
+
+test "the address keeps the trail through a reload, and for a friend" {
+  tab = open_tab("/")
+  click_each(tab, ["Hold price", "Lighter", "Lighter", "Back"])
+  expect tab.address() == "/?trail=43.hold-price.weight.weight.at-1"
+  before = tab.screen()
+  tab.reload()
+  expect tab.screen() == before
+  expect open_tab(tab.address(), browser: "phone").screen() == before
+}
+
+test "a damaged link says so, and starts afresh" {
+  tab = open_tab("/?trail=56.weight")
+  expect tab.is_visible("That link's trail couldn't be followed, so here's a fresh start.")
+  expect shown_model(tab) == first_model
 }

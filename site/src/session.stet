@@ -1,15 +1,30 @@
 // The page's state, which is one trail and what follows from it.
+import router
+import widgets/toasts
 import ./catalog
+import ./links
 import ./trail { Move, Trail }
 
-pub var trail = Trail(catalog.most_typical)
+pub var trail = linked_trail() else Trail(catalog.most_typical)
 
 pub live here = @trail.here()
 pub live current = @here.model
 pub live previous = @trail.stops.get(@trail.position - 1)?.model
 pub live candidates = @trail.candidates(catalog.models)
 
-pub fn make(move: Move) { _ = @trail.make(move, catalog.models) }
+fn linked_trail() -> Trail? { links.read(try router.query("trail"), catalog.models) }
+
+task report_damaged_link {
+  if router.query("trail") is not none and linked_trail() is none {
+    toasts.show("That link's trail couldn't be followed, so here's a fresh start.", kind: :warning)
+  }
+}
+
+fn update_address() { router.replace("?trail={links.write(@trail)}") }
+
+pub fn make(move: Move) {
+  if @trail.make(move, catalog.models) { update_address() }
+}
 
 pub fn step_by(stops: Int) { make(:step_to(@trail.position + stops)) }
 

@@ -1,0 +1,66 @@
+// Writes a trail as a short text for the page's address, such as "43.hold-price.weight". That's the
+// first model's id, and then a word for each move. Reading it makes the moves again, so a link
+// that someone has altered can't break a rule.
+import ./laptop { Feature, Laptop }
+import ./requests { Tradeoff }
+import ./trail { Move, Trail }
+
+pub fn write(trail: Trail) -> Text {
+  var text = "{trail.stops[0].model.id}"
+  for move in moves_along(trail) { text += ".{write_move(move)}" }
+  text
+}
+
+// Returns none if a word makes no sense, or its move can't be made.
+pub fn read(text: Str, catalog: [Laptop]) -> Trail? {
+  words = text.split('.').list()
+  first_id = try (try words.first()).to_int()
+  var trail = Trail(try catalog.first_where(model => model.id == first_id))
+  for word in words[1..] {
+    if not trail.make(try read_move(word), catalog) { return none }
+  }
+
+  trail
+}
+
+// The fewest moves that lead from the first model to this trail.
+fn moves_along(trail: Trail) -> List<Move> {
+  var moves = List<Move>(), held = List<Feature>()
+  for position, stop in trail.stops {
+    if position > 0 { moves.push(:ask(stop.request)) }
+    for feature in Feature.all {
+      if held.has(feature) != stop.held.has(feature) { moves.push(:toggle_hold(feature)) }
+    }
+
+    held = stop.held
+  }
+
+  if trail.position < trail.stops.size - 1 { moves.push(:step_to(trail.position)) }
+  moves
+}
+
+fn write_move(move: Move) -> Text {
+  match move {
+    :ask(:better(feature)) => feature.name
+    :ask(:trade(tradeoff)) =>
+      "{tradeoff.gains.map(gain => "{gain.name}").join("-")}-for-{tradeoff.loss.name}"
+    :ask(:model(id)) => "{id}"
+    :toggle_hold(feature) => "hold-{feature.name}"
+    :step_to(position) => "at-{position}"
+  }
+}
+
+fn read_move(word: Str) -> Move? {
+  if word.strip_prefix("hold-") is some(name) { return :toggle_hold(try Feature.from_name(name)) }
+  if word.strip_prefix("at-") is some(position) { return :step_to(try position.to_int()) }
+  if word.to_int() is some(id) { return :ask(:model(id)) }
+  if Feature.from_name(word) is some(feature) { return :ask(:better(feature)) }
+  :ask(:trade(try read_tradeoff(word)))
+}
+
+fn read_tradeoff(word: Str) -> Tradeoff? {
+  (names, some(loss)) = word.cut_text("-for-") else return none
+  var gains = List<Feature>()
+  for name in names.split('-') { gains.push(try Feature.from_name(name)) }
+  Tradeoff { gains, loss: try Feature.from_name(loss) }
+}
