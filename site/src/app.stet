@@ -4,6 +4,7 @@ import ./views/deals { Deals }
 import ./views/footsteps { Footsteps }
 import ./views/remaining { Remaining }
 import ./views/stage { Stage }
+import ./views/toolbar { CopyLink, StartOver }
 import ./views/wishes { Wishes }
 
 view Page() {
@@ -13,6 +14,7 @@ view Page() {
         <h1>"Like this, but " <em>"lighter"</em></h1>
         <p>"Say what's wrong with this laptop, and see what it costs to put it right."</p>
       </hgroup>
+      <div class="row"><StartOver/><CopyLink/></div>
     </header>
     <Footsteps/>
     <div class="counter">

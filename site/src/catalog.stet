@@ -12,6 +12,8 @@ pub const models: List<Laptop> = invent_models()
 // A first visit starts here, since there's room to move in every direction.
 pub const most_typical = typical(models)
 
+pub const typical_of_each_kind = Kind.all.map(kind => typical(models.filter(it => it.kind == kind)))
+
 // Returns the model that's closest to all the others in a group.
 fn typical(group: [Laptop]) -> Laptop {
   group.min_by(model => group.sum(other => model.distance(other))) else panic("the group is empty")

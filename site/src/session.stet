@@ -4,6 +4,7 @@ import widgets/toasts
 import ./catalog
 import ./links
 import ./trail { Move, Trail }
+import ./laptop { Laptop }
 
 pub var trail = linked_trail() else Trail(catalog.most_typical)
 
@@ -33,4 +34,15 @@ pub fn make_and_show(move: Move) {
   make(move)
   Window.focus("current")
   Window.scroll_to("top")
+}
+
+pub action start_over(first: Laptop) {
+  overlap if running
+
+  earlier = replace(edit @trail, Trail(first))
+  update_address()
+  if earlier.stops.size > 1 and await toasts.show_with_button("Your trail was cleared.", "Undo") {
+    @trail = earlier
+    update_address()
+  }
 }

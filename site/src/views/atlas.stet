@@ -68,8 +68,10 @@ view Plot(across: Axis, up: Axis, edit picked_id: Int?) {
       for model in catalog.models if not session.here.allows(model) {
         <circle class="ruled-out" cx="{x_of(across, model)}%" cy="{y_of(up, model)}%" r="2.5"/>
       }
+      // The dots are for a pointer. The list offers the same models to the keyboard.
       for model in session.candidates {
         <circle
+          role="presentation"
           class="candidate"
           class.picked={model.id == @picked_id}
           id="dot-{model.id}"

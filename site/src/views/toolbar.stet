@@ -1,0 +1,42 @@
+import browser
+import icons { Icon }
+import router
+import widgets/menus
+import widgets/toasts
+import ../catalog
+import ../laptop { Laptop }
+import ../session
+import ../words
+
+pub view StartOver() {
+  <menus.Menu class="ghost">
+    view label() { <Icon name={icons.rotate_ccw}/> "Start over" }
+    for model in catalog.typical_of_each_kind {
+      <menus.MenuItem on.click={session.start_over(model)}>
+        {words.kind_title(model.kind)}
+      </menus.MenuItem>
+    }
+    <menus.MenuItem on.click={session.start_over(another_at_random())}>
+      "Surprise me"
+    </menus.MenuItem>
+  </menus.Menu>
+}
+
+fn another_at_random() -> Laptop {
+  others = catalog.models.filter(model => model != session.current)
+  others[Random.below(others.size)]
+}
+
+pub view CopyLink() {
+  <button class="ghost" on.click={copy_link()}><Icon name={icons.link}/>"Copy link"</button>
+}
+
+action copy_link() {
+  skip if running
+
+  if await Clipboard.write("{window.origin}{router.url}") {
+    toasts.show("Copied a link to this trail.", kind: :success)
+  } else {
+    toasts.show("This browser wouldn't copy it. The address bar has the same link.", kind: :warning)
+  }
+}
