@@ -1,20 +1,28 @@
+import widgets/shortcuts
 import widgets/toasts
+import ./session
 import ./views/comparison { Comparison }
 import ./views/deals { Deals }
 import ./views/footsteps { Footsteps }
+import ./views/keys { KeysHelp }
 import ./views/remaining { Remaining }
 import ./views/stage { Stage }
 import ./views/toolbar { CopyLink, StartOver }
 import ./views/wishes { Wishes }
 
 view Page() {
-  <main id="top">
+  var listener = shortcuts.Listener()
+
+  <main
+    id="top"
+    on.keydown={if @listener.press(event, keys.commands) is some(move) { session.make(move) }}
+  >
     <header>
       <hgroup>
         <h1>"Like this, but " <em>"lighter"</em></h1>
         <p>"Say what's wrong with this laptop, and see what it costs to put it right."</p>
       </hgroup>
-      <div class="row"><StartOver/><CopyLink/></div>
+      <div class="row"><StartOver/><CopyLink/><KeysHelp/></div>
     </header>
     <Footsteps/>
     <div class="counter">
