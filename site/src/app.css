@@ -1,6 +1,6 @@
 main {
-  display: grid;
-  grid-template-columns: minmax(0, 1fr);
+  display: flex;
+  flex-direction: column;
   gap: 1rem;
   max-width: 82rem;
   margin-inline: auto;

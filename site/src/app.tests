@@ -1,4 +1,4 @@
-import test_tabs { css, open_tab }
+import test_tabs { css, open_tab, wait }
 import ./reading { click_each, first_model, shown_model }
 
 with test_tabs
@@ -24,4 +24,16 @@ test "a damaged link says so, and starts afresh" {
   tab = open_tab("/?trail=56.weight")
   expect tab.is_visible("That link's trail couldn't be followed, so here's a fresh start.")
   expect shown_model(tab) == first_model
+}
+
+test "a long trail fits a phone, and the strip follows it" {
+  tab = open_tab("/?trail=43.weight.weight.speed.memory.screen")
+  tab.resize(360, 740)
+  tab.click("Faster")
+  wait(1s)
+  expect not tab.overflows_horizontally(css("html"))
+  box = tab.bounding_box(css(".stop[aria-current]"))
+  expect box.x >= 0.0 and box.x + box.width <= 360.0
+  tab.click("List")
+  expect not tab.overflows_horizontally(css("html"))
 }

@@ -32,7 +32,17 @@ li:last-child::after { border-color: transparent }
 p { color: var(--muted-foreground); text-align: end }
 b { color: var(--foreground); font-size: 1.3rem; font-variant-numeric: tabular-nums }
 
+/* On a phone the drawing scrolls out of sight, so the strip stays to show where a press led. */
 @media (max-width: 40rem) {
-  nav { grid-template-columns: auto minmax(0, 1fr); row-gap: 0.2rem }
+  nav {
+    position: sticky;
+    top: 0;
+    z-index: 10;
+    grid-template-columns: auto minmax(0, 1fr);
+    row-gap: 0;
+    padding-block-start: 0.4rem;
+    background: var(--paper);
+  }
+
   ol { grid-area: 2 / span 2 }
 }

@@ -26,14 +26,16 @@ section { overflow: hidden; border: 1px solid var(--rule); border-radius: 16px; 
 .caption { display: grid; gap: 0.35rem; align-content: start; padding: 1rem 1.25rem }
 h2 { outline: none; line-height: 1.15 }
 
-.changes { display: grid; grid-template-columns: repeat(auto-fill, minmax(9.5rem, 1fr)); gap: 0 0.5rem; margin: 0; padding: 0; list-style: none; font-weight: 500 }
+.changes { display: grid; grid-template-columns: repeat(auto-fill, minmax(10.8em, 1fr)); gap: 0 0.5rem; margin: 0; padding: 0; list-style: none; font-weight: 500 }
 .changes li::before { margin-inline-end: 0.4rem; font-size: 0.7em }
 .gain::before { content: "▲" / "Better:" }
 .loss::before { content: "▼" / "Worse:" }
 
 /* The caption has room for the longest list of changes, so that the buttons below it stay put. */
-@media (max-width: 66rem) {
-  .caption { min-height: 12.6rem }
+@media (max-width: 40rem) {
+  .scene { height: 9.5rem }
+  .caption { min-height: 10.8rem; gap: 0.1rem; padding: 0.6rem 0.75rem; font-size: 0.82rem }
+  h2 { font-size: 1.35rem }
 }
 
 @media (40rem < width <= 66rem) {

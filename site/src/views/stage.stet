@@ -36,7 +36,7 @@ view Scene(model: Laptop) {
     role="img"
     aria-label="The {model.name} on a scale"
   >
-    <rect class="table" x="-200" y="62" width="400" height="16"/>
+    <rect class="table" x="-1000" y="62" width="2000" height="16"/>
     <Portrait model={model}/>
     <PriceTag model={model}/>
     <Scale model={model}/>

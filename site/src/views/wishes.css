@@ -43,3 +43,20 @@ section { display: grid; gap: 0.45rem; align-content: space-between }
   color: var(--muted-foreground);
   opacity: 1;
 }
+
+@media (max-width: 46rem) {
+  .headings { display: none }
+  .feature { grid-template-columns: 6.3rem minmax(0, 1fr); gap: 0.3rem 0.5rem }
+  .figure { align-self: end; grid-template-columns: 1.6rem 1fr }
+  .figure b { font-size: 1rem }
+  .hold { grid-row: 2; align-self: start; width: 100% }
+
+  .wish {
+    grid-area: 1 / 2 / span 2;
+    grid-template: "title arrow" auto "gain arrow" auto "catch catch" 1fr / minmax(0, 1fr) 1rem;
+    min-height: 6.6rem;
+    padding: 0.5rem 0.6rem;
+  }
+
+  .catch { align-self: start; margin-block-start: 0.2rem }
+}
