@@ -36,4 +36,5 @@ h2 { font-family: var(--font-heading); font-size: 1.6rem; font-weight: 600; lett
 .part { display: grid; grid-template-columns: minmax(0, 1fr); gap: 0.8rem; margin-block-start: 1.2rem }
 .notice { padding: 1.5rem; border: 1px dashed var(--rule); border-radius: var(--radius); color: var(--muted-foreground); text-align: center }
 
+[role="tabpanel"] { padding-block-start: 1rem }
 .panel { padding: 1rem; border: 1px solid var(--rule); border-radius: 16px; background: var(--sheet); --background: var(--sheet); --row-background: var(--sheet) }

@@ -1,6 +1,8 @@
-th { height: auto; padding-block: 0.6rem; vertical-align: top }
+.panel { box-sizing: content-box }
 
-.heading { display: grid; justify-content: start; gap: 0.1rem; width: 10rem; text-align: start; white-space: normal; --thumbnail-width: 6.5rem }
+th { height: auto; vertical-align: top }
+
+.heading { display: grid; justify-content: start; gap: 0.1rem; padding-block: 0.4rem; width: 10rem; text-align: start; white-space: normal; --thumbnail-width: 6.5rem }
 .heading b { color: var(--foreground) }
 .heading:hover b { text-decoration: underline }
 

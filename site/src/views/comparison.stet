@@ -8,6 +8,9 @@ import ../trail { Stop }
 import ../words
 import ./portrait { Thumbnail }
 
+const label_pixels = 84
+const column_pixels = 184
+
 data Line { feature: Feature }
 Line is fields.Fields
 
@@ -15,6 +18,13 @@ pub view Comparison() {
   live stops = session.trail.stops
   live lines = Feature.all.map(feature => Line { feature })
   live table = data_table.table(@lines, line => "{line.feature.name}", columns_for(@stops))
+
+  task follow_present_stop {
+    restart on session.trail.position
+
+    await next_draw()
+    Window.scroll("comparison", session.trail.position * column_pixels, 0)
+  }
 
   <section class="part comparison" aria-labelledby="comparison-title">
     <hgroup>
@@ -27,8 +37,14 @@ pub view Comparison() {
         }
       </p>
     </hgroup>
-    <div class="panel">
-      <data_table.Table table={@table} label="Side by side" cards={false} class="pin-first">
+    <div class="panel" style.max-width="{label_pixels + @stops.size * column_pixels}px">
+      <data_table.Table
+        id="comparison"
+        table={@table}
+        label="Side by side"
+        cards={false}
+        class="pin-first"
+      >
         view header(index, _column) {
           <th scope="col">
             if @stops.get(index - 1) is some(stop) {
@@ -52,9 +68,13 @@ pub view Comparison() {
 
 // A stop's column is named by its position on the trail.
 fn columns_for(stops: [Stop]) -> List<data_table.Column> {
-  var columns: List<data_table.Column> = [data_table.column("feature", "Feature", sortable: false)]
+  var columns: List<data_table.Column> = [
+    data_table.column("feature", "Feature", sortable: false, width: label_pixels),
+  ]
   for position, stop in stops {
-    columns.push(data_table.column("{position}", stop.model.name, has_data: false))
+    columns.push(
+      data_table.column("{position}", stop.model.name, width: column_pixels, has_data: false)
+    )
   }
 
   columns

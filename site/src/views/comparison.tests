@@ -32,3 +32,10 @@ test "a figure is marked at the stops where it was held" {
   click_each(tab, ["Lighter", "Hold weight"])
   expect tab.texts(css(".entry b:has([aria-label=held])")) == ["1.45 kg"]
 }
+
+test "on a long trail, the present stop's column is in sight" {
+  tab = open_tab("/?trail=43.weight.weight.weight.weight.weight.weight.weight")
+  tab.click("Lighter")
+  box = tab.bounding_box(css(".heading.present"))
+  expect box.x >= 0.0 and box.x + box.width <= 1280.0
+}
