@@ -1,4 +1,4 @@
-section { overflow: hidden; border: 1px solid var(--rule); border-radius: 16px; background: var(--sheet) }
+section { display: grid; grid-template-rows: auto 1fr auto; overflow: hidden; border: 1px solid var(--rule); border-radius: 16px; background: var(--sheet) }
 
 .scene { display: block; width: 100%; background: radial-gradient(circle at 50% 45%, var(--lamplight), var(--wall)) }
 .scene text { fill: #2a2620; font-weight: 700; text-anchor: middle }
@@ -23,7 +23,8 @@ section { overflow: hidden; border: 1px solid var(--rule); border-radius: 16px; 
   70% { rotate: 36deg }
 }
 
-.caption { display: grid; gap: 0.35rem; align-content: start; padding: 1rem 1.25rem }
+/* There's room for the longest list of changes, so that the buttons stay put between presses. */
+.caption { display: grid; gap: 0.35rem; align-content: start; min-height: 12.4rem; padding: 0.8rem 1.25rem 0.4rem }
 h2 { outline: none; line-height: 1.15 }
 
 .changes { display: grid; grid-template-columns: repeat(auto-fill, minmax(10.8em, 1fr)); gap: 0 0.5rem; margin: 0; padding: 0; list-style: none; font-weight: 500 }
@@ -31,15 +32,29 @@ h2 { outline: none; line-height: 1.15 }
 .gain::before { content: "▲" / "Better:" }
 .loss::before { content: "▼" / "Worse:" }
 
-/* The caption has room for the longest list of changes, so that the buttons below it stay put. */
+.points {
+  display: grid;
+  grid-auto-flow: column;
+  grid-template: auto auto / 1fr 1fr;
+  gap: 0 0.5rem;
+  margin: 0;
+  padding: 0.6rem 1.25rem;
+  border-top: 1px solid var(--rule);
+  font-size: 0.8rem;
+}
+
+.points > * { margin: 0; grid-column: auto }
+
 @media (max-width: 40rem) {
   .scene { height: 9.5rem }
   .caption { min-height: 10.8rem; gap: 0.1rem; padding: 0.6rem 0.75rem; font-size: 0.82rem }
   h2 { font-size: 1.35rem }
+  .points { padding-inline: 0.75rem; font-size: 0.72rem }
 }
 
 @media (40rem < width <= 66rem) {
-  section { display: grid; grid-template-columns: 19rem 1fr }
+  section { grid-template: 1fr auto / 21rem 1fr }
+  .scene { grid-row: span 2; height: 100% }
 }
 
 @media (prefers-reduced-motion: reduce) {

@@ -1,6 +1,8 @@
 // The model that's being looked at, on a kitchen scale, and how it differs from the one before.
+import ../catalog
 import ../laptop { Laptop }
 import ../session
+import ../standing
 import ../words
 import ./portrait { Portrait, scale_of }
 
@@ -18,11 +20,24 @@ pub view Stage() {
         </p>
       }
     </div>
+    <Points model={session.current}/>
   </section>
 }
 
+view Points(model: Laptop) {
+  live strong = standing.strongest(model, catalog.models)
+  live weak = standing.weakest(model, catalog.models)
+
+  <dl class="points">
+    <dt class="eyebrow">"Strong point"</dt>
+    <dd>"{words.title(@strong.feature)} beats {@strong.percent}% of models"</dd>
+    <dt class="eyebrow">"Weak point"</dt>
+    <dd>"{words.title(@weak.feature)} trails {@weak.percent}% of models"</dd>
+  </dl>
+}
+
 pub view Changes(from: Laptop, to: Laptop) {
-  <p class="muted">"Next to the {from.name}:"</p>
+  <p class="muted">"Compared with the {from.name}:"</p>
   <ul class="changes">
     for feature in to.advantages(from) { <li class="gain">{words.change(from, to, feature)}</li> }
     for feature in from.advantages(to) { <li class="loss">{words.change(from, to, feature)}</li> }

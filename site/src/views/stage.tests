@@ -17,8 +17,14 @@ test "the caption lists what the last step gained and lost" {
   tab.click("Lighter")
   tab.click("Cheaper")
   tab.click("Longer battery life")
-  expect tab.is_visible("Next to the Marlow Porch 14 Mk 4:")
+  expect tab.is_visible("Compared with the Marlow Porch 14 Mk 4:")
   expect tab.texts(css(".changes .gain")) == ["$50 less", "50 g lighter", "2 h more battery"]
   expect tab.texts(css(".changes .loss"))
     == ["0.5\u{2033} smaller", "5 pts slower", "512 GB less storage"]
+}
+
+test "the strong and weak points are measured against the whole catalog" {
+  tab = open_tab("/?trail=43.hold-price")
+  expect tab.texts(css(".points dd"))
+    == ["Price beats 65% of models", "Battery trails 67% of models"]
 }
