@@ -1,8 +1,9 @@
 .panel { box-sizing: content-box }
+.panel :global(#comparison) { margin-inline: 0; padding-inline: 0 }
 
 th { height: auto; vertical-align: top }
 
-.heading { display: grid; justify-content: start; gap: 0.1rem; padding-block: 0.4rem; width: 10rem; text-align: start; white-space: normal; --thumbnail-width: 6.5rem }
+.heading { display: grid; grid-template-columns: minmax(0, 1fr); gap: 0.1rem; padding-block: 0.4rem; width: 100%; text-align: start; white-space: normal; --thumbnail-width: 6.5rem }
 .heading b { color: var(--foreground) }
 .heading:hover b { text-decoration: underline }
 

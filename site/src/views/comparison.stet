@@ -8,13 +8,28 @@ import ../trail { Stop }
 import ../words
 import ./portrait { Thumbnail }
 
-const label_pixels = 84
-const column_pixels = 184
+// Two stops fit beside the labels on a phone. A column grows to twice this if there's room.
+const column_pixels = 130
+const label_pixels = 70
 
 data Line { feature: Feature }
 Line is fields.Fields
 
 pub view Comparison() {
+  <section class="part comparison" aria-labelledby="comparison-title">
+    <hgroup>
+      <h2 id="comparison-title">"Side by side"</h2>
+      <p>"Every stop on your trail, measured against the one that you're on."</p>
+    </hgroup>
+    if session.trail.stops.size == 1 {
+      <p class="notice">"Ask for something, and the models will line up here."</p>
+    } else {
+      <StopsTable/>
+    }
+  </section>
+}
+
+view StopsTable() {
   live stops = session.trail.stops
   live lines = Feature.all.map(feature => Line { feature })
   live table = data_table.table(@lines, line => "{line.feature.name}", columns_for(@stops))
@@ -26,44 +41,32 @@ pub view Comparison() {
     Window.scroll("comparison", session.trail.position * column_pixels, 0)
   }
 
-  <section class="part comparison" aria-labelledby="comparison-title">
-    <hgroup>
-      <h2 id="comparison-title">"Side by side"</h2>
-      <p>
-        if @stops.size == 1 {
-          "Each model that you move to will line up here, beside this one."
-        } else {
-          "Every stop on your trail, measured against the one that you're on."
-        }
-      </p>
-    </hgroup>
-    <div class="panel" style.max-width="{label_pixels + @stops.size * column_pixels}px">
-      <data_table.Table
-        id="comparison"
-        table={@table}
-        label="Side by side"
-        cards={false}
-        class="pin-first"
-      >
-        view header(index, _column) {
-          <th scope="col">
-            if @stops.get(index - 1) is some(stop) {
-              <Heading stop={stop} position={index - 1}/>
-            } else {
-              <span class="sr-only">"Feature"</span>
-            }
-          </th>
-        }
-        view cell(line, field) {
-          if field.to_int() is some(position) and @stops.get(position) is some(stop) {
-            <Entry stop={stop} feature={line.feature}/>
+  <div class="panel" style.max-width="{label_pixels + @stops.size * column_pixels * 2}px">
+    <data_table.Table
+      id="comparison"
+      table={@table}
+      label="Side by side"
+      cards={false}
+      class="pin-first"
+    >
+      view header(index, _column) {
+        <th scope="col" style.width="{if index == 0 { label_pixels } else { column_pixels }}px">
+          if @stops.get(index - 1) is some(stop) {
+            <Heading stop={stop} position={index - 1}/>
           } else {
-            {words.title(line.feature)}
+            <span class="sr-only">"Feature"</span>
           }
+        </th>
+      }
+      view cell(line, field) {
+        if field.to_int() is some(position) and @stops.get(position) is some(stop) {
+          <Entry stop={stop} feature={line.feature}/>
+        } else {
+          {words.title(line.feature)}
         }
-      </data_table.Table>
-    </div>
-  </section>
+      }
+    </data_table.Table>
+  </div>
 }
 
 // A stop's column is named by its position on the trail.
@@ -73,7 +76,13 @@ fn columns_for(stops: [Stop]) -> List<data_table.Column> {
   ]
   for position, stop in stops {
     columns.push(
-      data_table.column("{position}", stop.model.name, width: column_pixels, has_data: false)
+      data_table.column(
+        "{position}",
+        stop.model.name,
+        width: column_pixels,
+        cell_class: "wrap",
+        has_data: false,
+      )
     )
   }
 

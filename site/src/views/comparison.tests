@@ -5,6 +5,7 @@ with test_tabs
 
 test "each stop is measured against the present one" {
   tab = open_tab("/")
+  expect tab.is_visible("Ask for something, and the models will line up here.")
   click_each(tab, ["Lighter", "Cheaper"])
   expect tab.texts(css(".heading b"))
     == [first_model, "Halden Loaf 14 Mk 7", "Marlow Porch 14 Mk 4"]
