@@ -37,3 +37,19 @@ test "a long trail fits a phone, and the strip follows it" {
   tab.click("List")
   expect not tab.overflows_horizontally(css("html"))
 }
+
+test "pressing things at random never breaks the page" {
+  set_time_limit(120s)
+  open_tab("/").run_random_steps(150)
+}
+
+test "a trail through the whole catalog ends with nothing left, and steps back" {
+  set_time_limit(120s)
+  ids = List.filled_by(300, id => "{id}").join(".")
+  tab = open_tab("/?trail={ids}")
+  expect tab.texts(css("#remaining")) == ["0"]
+  expect tab.texts(css("#feature-weight .catch"))
+    == ["Only an earlier stop on your trail beats it."]
+  tab.click("Back")
+  expect tab.texts(css("#remaining")) == ["1"]
+}

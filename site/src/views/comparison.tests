@@ -36,7 +36,8 @@ test "a figure is marked at the stops where it was held" {
 
 test "on a long trail, the present stop's column is in sight" {
   tab = open_tab("/?trail=43.weight.weight.weight.weight.weight.weight.weight")
+  tab.resize(800, 800)
   tab.click("Lighter")
   box = tab.bounding_box(css(".heading.present"))
-  expect box.x >= 0.0 and box.x + box.width <= 1280.0
+  expect box.x >= 0.0 and box.x + box.width <= 800.0
 }

@@ -15,3 +15,23 @@ test "the sheet lists every shortcut" {
   tab.click("Close")
   expect tab.count(css("dl.shortcuts")) == 0
 }
+
+test "keys that are typed into the search box aren't shortcuts" {
+  tab = open_tab("/?trail=43.weight")
+  tab.click("List")
+  for key in ["b", "1"] { tab.press_in(css("input[type=search]"), key) }
+  expect tab.address() == "/?trail=43.weight"
+}
+
+test "a letter that finds an item in the menu isn't a shortcut" {
+  tab = open_tab("/?trail=43.weight")
+  tab.click("Start over")
+  tab.press("b")
+  expect tab.address() == "/?trail=43.weight"
+}
+
+test "a letter that finds an option in a select isn't a shortcut" {
+  tab = open_tab("/?trail=43.weight")
+  tab.press_in("Up", "b")
+  expect tab.address() == "/?trail=43.weight"
+}

@@ -20,6 +20,7 @@ test "stepping back lists exactly the earlier candidates, in the same order" {
   click_each(tab, ["List", "Hold price", "Hold screen", "Hold speed"])
   names = tab.texts(css("tbody .link"))
   expect names.size == 14
+  expect names[..3] == ["Marlow Porch 14 Mk 4", "Halden Loaf 14 Mk 8", "Oddy Daybook 15"]
   click_each(tab, ["Lighter", "Longer battery life"])
   expect tab.is_visible("Nothing is left. Let go of a hold, or step back.")
   click_each(tab, ["Hold price", "Back", "Back"])

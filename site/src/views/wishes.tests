@@ -25,6 +25,7 @@ test "each press of Lighter is lighter, until there's none" {
   }
 
   expect tab.texts(css("#feature-weight .none")) == ["There is none"]
+  expect tab.texts(css("#feature-weight .catch")) == ["Nothing in the catalog beats it."]
 }
 
 test "a cost is marked once no match avoids it" {
