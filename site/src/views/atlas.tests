@@ -14,6 +14,8 @@ test "a dot sits at its model's figures on the chosen axes" {
   expect tab.texts(css(".tick.across")).join(" ")
     == "$0 $500 $1,000 $1,500 $2,000 $2,500 $3,000 $3,500"
   expect tab.texts(css(".tick.up")).join(" ") == "500 g 1 kg 1.5 kg 2 kg 2.5 kg 3 kg 3.5 kg"
+  expect percents(tab, ".tick.up:last-of-type", ["y"]) == [0.0]
+  expect percents(tab, ".tick.across:first-of-type", ["x"]) == [0.0]
 
   // This model costs $2,299, weighs 2.8 kg and has 260 points of speed.
   expect percents(tab, "#dot-23", ["cx", "cy"]) == [66.0, 23.0]
@@ -29,11 +31,13 @@ test "the route joins the stops that have been walked" {
   tab.click("Go to this one")
   expect shown_model(tab) == "Tuppence Riot 16"
   expect percents(tab, ".route line", ["x1", "y1", "x2", "y2"]) == [30.0, 67.0, 66.0, 23.0]
+  expect percents(tab, ".route circle:last-of-type", ["cx", "cy"]) == [66.0, 23.0]
+  expect tab.texts(css(".route text")) == ["1", "2"]
   tab.click("Back")
   expect tab.count(css(".route line")) == 0
 }
 
-test "a hold greys out the dots that it rules out, even one that was picked" {
+test "a hold grays out the dots that it rules out, even one that was picked" {
   tab = open_tab("/")
   tab.click(css("#dot-23"))
   expect tab.is_visible("Go to this one")

@@ -11,6 +11,7 @@ test "a model can be found by name, and gone to" {
   expect tab.texts(css("[role=tabpanel] tbody td")).join(" | ")
     == "Quill Wisp 11 Mk 2 | $1,699 | 850 g | 19.5 h | 11.6\u{2033} | 105 pts | 16 GB | 256 GB"
   expect tab.texts(css("[role=tabpanel] .gain")) == ["850 g", "19.5 h", "105 pts"]
+  expect tab.texts(css("[role=tabpanel] .loss")) == ["$1,699", "11.6\u{2033}", "256 GB"]
   tab.click("Quill Wisp 11 Mk 2")
   expect shown_model(tab) == "Quill Wisp 11 Mk 2"
 }

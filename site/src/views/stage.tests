@@ -17,6 +17,8 @@ test "the caption lists what the last step gained and lost" {
   tab.click("Lighter")
   tab.click("Cheaper")
   tab.click("Longer battery life")
+  tab.click("Faster")
+  tab.click("Back")
   expect tab.is_visible("Compared with the Marlow Porch 14 Mk 4:")
   expect tab.texts(css(".changes .gain")) == ["$50 less", "50 g lighter", "2 h more battery"]
   expect tab.texts(css(".changes .loss"))

@@ -42,6 +42,7 @@ test "a cost is marked once no match avoids it" {
 test "with the price held, no press of Lighter costs more" {
   tab = open_tab("/")
   tab.click("Hold price")
+  expect tab.texts(css("#feature-weight .gain")) == ["100 g lighter"]
   for price in ["$1,049", "$949", "$849", "$499", "$449", "$449"] {
     tab.click("Lighter")
     expect tab.texts(css("#feature-price .figure b")) == [price]
