@@ -50,4 +50,4 @@ Random sequences of presses are also compared with a plain version of the trail.
 
 The rules are the files at the top of site/src, apart from session.stet, which has the state, and app.stet, which lays out the views in site/src/views. Read laptop.stet, requests.stet and trail.stet first.
 
-The page uses Stet's look, icons, data table, tabs, menus, dialog, toasts and shortcuts. It leaves out the combobox, since the list's search already finds a model by name, and tooltips, since what a request costs has to show without a pointer. The map is drawn by hand, as there's no part for charts.
+The page uses Stet's look, icons, data table, zoomable frame, tabs, menus, dialog, toasts and shortcuts. It leaves out the combobox, since the list's search already finds a model by name, and tooltips, since what a request costs has to show without a pointer. The map is drawn by hand, as there's no part for charts.

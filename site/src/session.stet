@@ -2,9 +2,9 @@
 import router
 import widgets/toasts
 import ./catalog
+import ./laptop { Laptop }
 import ./links
 import ./trail { Move, Trail }
-import ./laptop { Laptop }
 
 pub var trail = linked_trail() else Trail(catalog.most_typical)
 

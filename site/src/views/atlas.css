@@ -8,7 +8,10 @@ select { width: auto }
 .of-candidates::before { background: var(--dot) }
 .of-ruled-out::before { background: var(--faint) }
 
-.plot { padding: 1.2rem 1.3rem 1.6rem 3.3rem }
+.frame { container-type: inline-size; margin-block-start: 0.5rem; background: none }
+
+/* The room at the bottom is for the zoom buttons. */
+.plot { width: 100cqw; padding: 0.8rem 1.5rem 4.5rem 3.3rem }
 .plot svg { display: block; width: 100%; height: 24rem; overflow: visible }
 .grid { stroke: var(--rule) }
 .tick { fill: var(--muted-foreground); font-size: 0.72rem }

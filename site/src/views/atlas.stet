@@ -1,4 +1,5 @@
 // A map of the whole catalog by two features, with the trail drawn across it.
+import extra/zoomable { Zoomable }
 import ../axes { Axis }
 import ../catalog
 import ../laptop { Feature, Laptop }
@@ -25,11 +26,13 @@ pub view Atlas() {
           <li class="of-ruled-out">"Ruled out by a hold"</li>
         </ul>
       </div>
-      <Plot
-        across={Axis(@across, catalog.models)}
-        up={Axis(@up, catalog.models)}
-        picked_id={edit @picked_id}
-      />
+      <Zoomable label="Map of the catalog" most={4.0} class="frame">
+        <Plot
+          across={Axis(@across, catalog.models)}
+          up={Axis(@up, catalog.models)}
+          picked_id={edit @picked_id}
+        />
+      </Zoomable>
     </div>
     <aside aria-label="The model that you picked">
       if @picked is some(model) {

@@ -1,4 +1,4 @@
-import test_tabs { BrowserTab, css, open_tab }
+import test_tabs { BrowserTab, css, open_tab, wait }
 import ../reading { click_each, shown_model }
 
 with test_tabs
@@ -44,4 +44,14 @@ test "a hold grays out the dots that it rules out, even one that was picked" {
   tab.click("Hold price")
   expect not tab.is_visible("Go to this one")
   expect tab.count(css(".candidate")) == 103 and tab.count(css(".ruled-out")) == 196
+}
+
+test "a dot can be picked while the map is zoomed in" {
+  tab = open_tab("/")
+  width = tab.bounding_box(css("#dot-10")).width
+  tab.click("Zoom in")
+  wait(1s)
+  expect tab.bounding_box(css("#dot-10")).width > width
+  tab.click(css("#dot-10"))
+  expect tab.texts(css("aside h3")) == ["Oddy Fresco 17"]
 }
