@@ -26,6 +26,8 @@ pub type Trail { pub readonly stops: List<Stop>, pub readonly position: Int }
   }
 
 pub fn Trail.new(first: Laptop) -> Trail {
+  claim result.stops.size == 1 and result.here().model == first and result.here().held.is_empty()
+
   Trail { stops: [Stop { model: first, request: :model(first.id), held: [] }], position: 0 }
 }
 
@@ -51,7 +53,7 @@ fn Stop.candidates(self, walked: [Stop], catalog: [Laptop]) -> List<Laptop> {
 }
 
 // Moves to the most similar candidate that meets the request. Returns false if there's none.
-pub fn Trail.ask(edit self, request: Request, catalog: [Laptop]) -> Bool {
+fn Trail.ask(edit self, request: Request, catalog: [Laptop]) -> Bool {
   spec before = old self
   spec answer = request.closest(before.here().model, before.candidates(catalog))
   claim result == (answer is not none)
@@ -72,7 +74,7 @@ pub fn Trail.ask(edit self, request: Request, catalog: [Laptop]) -> Bool {
 }
 
 // Holds a feature from here on, or lets it go if it's held.
-pub fn Trail.toggle_hold(edit self, feature: Feature) {
+fn Trail.toggle_hold(edit self, feature: Feature) {
   spec before = old self
   claim every other: Feature {
     @here().held.has(other) == (before.here().held.has(other) != (other == feature))
@@ -87,7 +89,7 @@ pub fn Trail.toggle_hold(edit self, feature: Feature) {
 }
 
 // Steps back or forward to another stop. Returns false if there's no such stop.
-pub fn Trail.step_to(edit self, position: Int) -> Bool {
+fn Trail.step_to(edit self, position: Int) -> Bool {
   claim result == (0 <= position < @stops.size)
   claim @position == if result { position } else { old @position }
   claim @stops == old @stops
@@ -100,9 +102,41 @@ pub fn Trail.step_to(edit self, position: Int) -> Bool {
 // Everything that a person can do to a trail.
 pub type Move = ask(Request) | toggle_hold(Feature) | step_to(position: Int)
 
-// Returns false, and changes nothing, if the move can't be made.
+// Returns false, and changes nothing, if the move can't be made. Other files have no other way to
+// change a trail, so the claims here say all that each move does.
 pub fn Trail.make(edit self, move: Move, catalog: [Laptop]) -> Bool {
-  claim result or identical(self, old self)
+  spec before = old self
+  spec left = before.here()
+  claim result or identical(self, before)
+
+  // A request leads to the model that its offer names, and carries the holds on. The stops behind
+  // stay as they were, and those ahead are dropped.
+  claim if move is :ask(request) {
+    match request.offer(left.model, before.candidates(catalog)) {
+      none => not result
+      some(offer) => result
+        and @position == before.position + 1
+        and @stops == before.walked() + [Stop { model: offer.model, request, held: left.held }]
+    }
+  }
+
+  // Changing one hold leaves the others alone, and the model and the stops behind too. Those ahead
+  // are dropped.
+  claim if move is :toggle_hold(feature) {
+    result
+      and @position == before.position
+      and @stops == before.stops[..@position] + [Stop { ..left, held: @here().held }]
+      and every other: Feature {
+        @here().held.has(other) == (left.held.has(other) != (other == feature))
+      }
+  }
+
+  // Any stop can be stepped to, and that changes none of them.
+  claim if move is :step_to(position) {
+    result == (0 <= position < before.stops.size)
+      and @stops == before.stops
+      and if result { @position == position }
+  }
 
   match move {
     :ask(request) => @ask(request, catalog)
