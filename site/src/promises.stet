@@ -1,7 +1,7 @@
-// The brief's three promises, proved for every catalog and every trail. The page calls nothing
-// here.
+// The brief's three promises, proved for every catalog and every trail. They're about `Trail.make`,
+// which is what the page calls. It calls nothing here.
 import ./laptop { Feature, Laptop }
-import ./requests { Request }
+import ./requests { Request, Tradeoff, makes_trade }
 import ./trail { Move, Trail }
 
 // Asking for lighter gives a strictly lighter model, or says that no candidate is lighter, and
@@ -17,6 +17,34 @@ pub fn asking_improves(edit trail: Trail, feature: Feature, catalog: [Laptop]) -
   claim if not result { identical(trail, before) }
 
   trail.make(:ask(:better(feature)), catalog)
+}
+
+// Asking for a trade gives a model with all of its gains and its loss, or says that no candidate
+// has them.
+pub fn trading_delivers(edit trail: Trail, tradeoff: Tradeoff, catalog: [Laptop]) -> Bool {
+  spec before = old trail
+  spec current = before.here().model
+  claim result == before.candidates(catalog).any(other => makes_trade(tradeoff, current, other))
+  claim if result {
+    catalog.has(trail.here().model) and makes_trade(tradeoff, current, trail.here().model)
+  }
+
+  claim if not result { identical(trail, before) }
+
+  trail.make(:ask(:trade(tradeoff)), catalog)
+}
+
+// Picking a model goes to that one, or says that it isn't a candidate.
+pub fn picking_arrives(edit trail: Trail, id: Int, catalog: [Laptop]) -> Bool {
+  spec before = old trail
+  claim result == before.candidates(catalog).any(other => other.id == id)
+  claim if result {
+    catalog.has(trail.here().model) and trail.here().model.id == id
+  }
+
+  claim if not result { identical(trail, before) }
+
+  trail.make(:ask(:model(id)), catalog)
 }
 
 // However many steps a feature is held for, it's no worse at the end than at the start.

@@ -4,10 +4,22 @@ import ./laptop { Feature, Laptop }
 // Better on each of the gains, and worse on the loss, as in "cheaper, with a smaller screen".
 pub data Tradeoff { gains: List<Feature>, loss: Feature }
 
+pub spec fn makes_trade(tradeoff: Tradeoff, from: Laptop, to: Laptop) -> Bool {
+  every feature: Feature {
+    (if tradeoff.gains.has(feature) { to.beats(from, feature) })
+      and (if feature == tradeoff.loss { from.beats(to, feature) })
+  }
+}
+
 pub type Request = better(Feature) | trade(Tradeoff) | model(id: Int)
 
 // Whether going from one model to another gives what was asked for.
 pub fn Request.is_met(self, from: Laptop, to: Laptop) -> Bool {
+  // The code and its claims both go by `is_met`, so this says what each request means without it.
+  claim if self is :better(feature) { result == to.beats(from, feature) }
+  claim if self is :model(id) { result == (to.id == id) }
+  claim if self is :trade(tradeoff) { result == makes_trade(tradeoff, from, to) }
+
   match self {
     :better(feature) => to.beats(from, feature)
     :trade(tradeoff) =>
