@@ -56,6 +56,21 @@ pub proof fn held_never_worsens(trail: Trail, feature: Feature, from: Int, to: I
   if from < to { held_never_worsens(trail, feature, from, to - 1) }
 }
 
+// The harm that a hold is there to prevent: whatever a person asks for, and whatever else they hold
+// or let go, the feature stays held and is no worse than when they began.
+pub fn holding_protects(edit trail: Trail, feature: Feature, moves: [Move], catalog: [Laptop]) {
+  require trail.here().held.has(feature)
+  spec first = old trail.here().model
+  claim trail.here().held.has(feature) and not first.beats(trail.here().model, feature)
+
+  for move in moves {
+    invariant trail.here().held.has(feature) and not first.beats(trail.here().model, feature)
+
+    if move is :step_to(_) or move == :toggle_hold(feature) { break }
+    _ = trail.make(move, catalog)
+  }
+}
+
 // A person leaves a stop by a request, and makes any moves further along the trail. When they step
 // back, the model, the holds and the candidates are exactly as they left them.
 pub fn stepping_back_restores(
@@ -74,6 +89,24 @@ pub fn stepping_back_restores(
     invariant home < trail.position and trail.stops[..home + 1] == before.walked()
 
     if move is :step_to(position) and position <= home { break }
+    _ = trail.make(move, catalog)
+  }
+
+  _ = trail.make(:step_to(home), catalog)
+}
+
+// The same goes for leaving by Forward or Back, and for passing the stop in either direction. Only
+// asking or changing a hold, at that stop or before it, ends this.
+pub fn wandering_restores(edit trail: Trail, moves: [Move], catalog: [Laptop]) {
+  spec before = old trail
+  claim trail.here() == before.here()
+  claim trail.candidates(catalog) == before.candidates(catalog)
+
+  home = trail.position
+  for move in moves {
+    invariant home < trail.stops.size and trail.stops[..home + 1] == before.walked()
+
+    if move is not :step_to(_) and trail.position <= home { break }
     _ = trail.make(move, catalog)
   }
 

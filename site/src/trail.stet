@@ -7,6 +7,8 @@ pub data Stop { model: Laptop, request: Request, held: List<Feature> }
 
 // Whether a model is at least as good as this stop's on every feature that's held.
 pub fn Stop.allows(self, other: Laptop) -> Bool {
+  claim result == not any feature: Feature { @held.has(feature) and @model.beats(other, feature) }
+
   @held.all(feature => not @model.beats(other, feature))
 }
 
@@ -34,15 +36,26 @@ pub fn Trail.new(first: Laptop) -> Trail {
 pub fn Trail.here(self) -> Stop { @stops[@position] }
 
 // The stops from the first to the present one.
-pub fn Trail.walked(self) -> [Stop] { @stops[..@position + 1] }
+pub fn Trail.walked(self) -> [Stop] {
+  claim result == @stops[..@position] + [@here()]
 
-pub fn Trail.has_visited(self, model: Laptop) -> Bool { @walked().any(stop => stop.model == model) }
+  @stops[..@position + 1]
+}
+
+pub fn Trail.has_visited(self, model: Laptop) -> Bool {
+  claim result == any i in 0..=@position { @stops[i].model == model }
+
+  @walked().any(stop => stop.model == model)
+}
 
 // The models that are still in the running.
 pub fn Trail.candidates(self, catalog: [Laptop]) -> List<Laptop> {
   claim every model: Laptop {
     result.has(model) == (catalog.has(model) and @here().allows(model) and not @has_visited(model))
   }
+
+  // They're in the catalog's order, which settles ties, and none is counted twice.
+  claim result == catalog.filter(model => @here().allows(model) and not @has_visited(model))
 
   @here().candidates(@walked(), catalog)
 }
