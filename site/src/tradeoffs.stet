@@ -1,6 +1,6 @@
 // Finds the tradeoffs that are common among the candidates.
 import ./laptop { Feature, Laptop }
-import ./requests { Request, Tradeoff }
+import ./requests { Request, Tradeoff, makes_trade }
 
 const most_shown = 4
 
@@ -10,9 +10,25 @@ pub data Pattern { tradeoff: Tradeoff, gainers: Int, payers: Int }
 
 // Returns a few tradeoffs that differ from each other, with the most common first.
 pub fn common(current: Laptop, candidates: [Laptop]) -> List<Pattern> {
-  claim every pattern in result {
-    is_true_of(pattern, current, candidates) and pattern.payers >= 2
+  claim every pattern in result { is_true_of(pattern, current, candidates) }
+  claim every pattern in result { is_common_among(pattern.tradeoff, current, candidates) }
+  claim every pattern in result { is_in_standard_form(pattern.tradeoff) }
+
+  // A common tradeoff is left out only for lack of room, or for one that's much like it.
+  claim result.size <= 4
+  claim every tradeoff: Tradeoff {
+    if is_in_standard_form(tradeoff) and is_common_among(tradeoff, current, candidates) {
+      result.size == 4 or any shown in result { overlap(shown.tradeoff, tradeoff) }
+    }
   }
+
+  claim every later in 0..result.size {
+    every earlier in 0..later {
+      not overlap(result[earlier].tradeoff, result[later].tradeoff)
+    }
+  }
+
+  claim every i in 1..result.size { result[i - 1].payers >= result[i].payers }
 
   patterns = possible_tradeoffs().map(tradeoff => tally(tradeoff, current, candidates))
   ranked = patterns
@@ -21,21 +37,81 @@ pub fn common(current: Laptop, candidates: [Laptop]) -> List<Pattern> {
   varied(ranked).sorted_by(pattern => -pattern.payers)
 }
 
-spec fn is_true_of(pattern: Pattern, current: Laptop, candidates: [Laptop]) -> Bool {
-  pattern.payers
-      == candidates.count(other => Request.trade(pattern.tradeoff).is_met(current, other))
-    and pattern.gainers
-      == candidates.count(other => pattern.tradeoff.gains.all(gain => other.beats(current, gain)))
+spec fn gainers_of(tradeoff: Tradeoff, current: Laptop, candidates: [Laptop]) -> Int {
+  candidates.count(other => tradeoff.gains.all(gain => other.beats(current, gain)))
 }
+
+spec fn payers_of(tradeoff: Tradeoff, current: Laptop, candidates: [Laptop]) -> Int {
+  candidates.count(other => makes_trade(tradeoff, current, other))
+}
+
+spec fn is_true_of(pattern: Pattern, current: Laptop, candidates: [Laptop]) -> Bool {
+  pattern.payers == payers_of(pattern.tradeoff, current, candidates)
+    and pattern.gainers == gainers_of(pattern.tradeoff, current, candidates)
+}
+
+// At least two candidates make it, and at least half of those that have its gains.
+spec fn is_common_among(tradeoff: Tradeoff, current: Laptop, candidates: [Laptop]) -> Bool {
+  payers = payers_of(tradeoff, current, candidates)
+  escapers = gainers_of(tradeoff, current, candidates) - payers
+  payers >= 2 and payers >= escapers
+}
+
+spec fn is_in_standard_form(tradeoff: Tradeoff) -> Bool {
+  are_one_or_two(tradeoff.gains) and not tradeoff.gains.has(tradeoff.loss)
+}
+
+// A pair is written in the features' order, so that it has just one form.
+spec fn are_one_or_two(gains: [Feature]) -> Bool {
+  gains.size == 1 or (gains.size == 2 and Int(gains[0]) < Int(gains[1]))
+}
+
+spec fn overlap(a: Tradeoff, b: Tradeoff) -> Bool { a.gains == b.gains or a.loss == b.loss }
 
 // Every way to gain one or two features and lose another.
 fn possible_tradeoffs() -> List<Tradeoff> {
+  claim every tradeoff: Tradeoff { result.has(tradeoff) == is_in_standard_form(tradeoff) }
+
   var tradeoffs = List<Tradeoff>()
-  for loss in Feature.all {
-    others = Feature.all.filter(feature => feature != loss)
-    for i, first in others {
-      tradeoffs.push(Tradeoff { gains: [first], loss })
-      for second in others[i + 1..] { tradeoffs.push(Tradeoff { gains: [first, second], loss }) }
+  for done, loss in Feature.all {
+    invariant every it: Tradeoff {
+      tradeoffs.has(it) == (is_in_standard_form(it) and Int(it.loss) < done)
+    }
+
+    spec earlier = tradeoffs
+    for i, first in Feature.all {
+      invariant every it: Tradeoff {
+        tradeoffs.has(it)
+          == (earlier.has(it)
+            or (is_in_standard_form(it) and it.loss == loss and Int(it.gains[0]) < i))
+      }
+
+      tradeoffs += tradeoffs_between(first, loss)
+    }
+  }
+
+  tradeoffs
+}
+
+// Those that have this first gain and this loss.
+fn tradeoffs_between(first: Feature, loss: Feature) -> List<Tradeoff> {
+  claim every it: Tradeoff {
+    result.has(it) == (is_in_standard_form(it) and it.gains[0] == first and it.loss == loss)
+  }
+
+  if first == loss { return [] }
+  var tradeoffs: List<Tradeoff> = [Tradeoff { gains: [first], loss }]
+  for i, second in Feature.all {
+    invariant every it: Tradeoff {
+      tradeoffs.has(it)
+        == (is_in_standard_form(it)
+          and it.gains[0] == first
+          and it.loss == loss
+          and (it.gains.size == 1 or Int(it.gains[1]) < i))
+    }
+
+    if Int(first) < i and second != loss {
+      tradeoffs.push(Tradeoff { gains: [first, second], loss })
     }
   }
 
@@ -43,6 +119,8 @@ fn possible_tradeoffs() -> List<Tradeoff> {
 }
 
 fn tally(tradeoff: Tradeoff, current: Laptop, candidates: [Laptop]) -> Pattern {
+  claim result.tradeoff == tradeoff and is_true_of(result, current, candidates)
+
   request = Request.trade(tradeoff)
   Pattern {
     tradeoff,
@@ -64,6 +142,16 @@ fn Pattern.strength(self, current: Laptop, candidates: [Laptop]) -> Int {
 // Takes the patterns in order, and skips any that's much like one already taken.
 fn varied(ranked: [Pattern]) -> List<Pattern> {
   claim every pattern in result { ranked.has(pattern) }
+  claim result.size <= most_shown
+  claim result.size == most_shown or every pattern in ranked {
+    any shown in result { overlap(shown.tradeoff, pattern.tradeoff) }
+  }
+
+  claim every later in 0..result.size {
+    every earlier in 0..later {
+      not overlap(result[earlier].tradeoff, result[later].tradeoff)
+    }
+  }
 
   var chosen = List<Pattern>()
   for pattern in ranked {

@@ -17,6 +17,15 @@ test "a loss that most of the gainers escape isn't a tradeoff" {
   expect common(middling, [trim, feather, free, free, free]).is_empty()
 }
 
+test "two gains may have a catch that neither has alone" {
+  light = Laptop { ..middling, grams: 1000 }
+  fast = Laptop { ..middling, speed_points: 150 }
+  both = Laptop { ..light, speed_points: 150, dollars: 1500 }
+  tradeoff = Tradeoff { gains: [:weight, :speed], loss: :price }
+  expect common(middling, [light, light, light, fast, fast, fast, both, both])
+    == [Pattern { tradeoff, gainers: 2, payers: 2 }]
+}
+
 test "a loss is paired with the gain that it goes with, and not just the most widespread" {
   roomy = Laptop { ..middling, storage_gb: 1024 }
   dear_and_roomy = Laptop { ..roomy, dollars: 1200 }
