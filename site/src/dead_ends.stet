@@ -18,6 +18,15 @@ pub fn explain(trail: Trail, feature: Feature, catalog: [Laptop]) -> DeadEnd? {
     }
   }
 
+  claim if result is some(:held_back(count)) {
+    count > 0
+      and count == catalog.count(
+        model => model.beats(shown, feature)
+          and not trail.has_visited(model)
+          and not trail.here().allows(model)
+      )
+  }
+
   here = trail.here()
   better = catalog.filter(model => model.beats(here.model, feature))
   if better.is_empty() { return :unbeaten }

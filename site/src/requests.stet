@@ -38,6 +38,15 @@ pub fn Request.closest(self, current: Laptop, candidates: [Laptop]) -> Laptop? {
     }
   }
 
+  // A tie goes to the first.
+  claim if result is some(found) {
+    any i in 0..candidates.size {
+      candidates[i] == found and every other in candidates[..i] {
+        if @is_met(current, other) { current.distance(found) < current.distance(other) }
+      }
+    }
+  }
+
   candidates.filter(other => @is_met(current, other)).min_by(other => current.distance(other))
 }
 
