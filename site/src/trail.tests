@@ -1,4 +1,6 @@
 import ./catalog
+import ./plain { PlainTrail }
+import ./presses { ModelId, Press, tour }
 import ./samples { brick, feather, middling, models, tiny, trim, twin }
 
 test "asking for lighter goes down by the closest steps, and stops at the lightest" {
@@ -43,69 +45,50 @@ test "the stops ahead are kept until something new is done" {
   expect not trail.step_to(2) and not trail.step_to(-1)
 }
 
-// A plain version of the trail, which saves a whole list of candidates at each step.
-type Snapshot { model: Laptop, held: Set<Feature>, unseen: List<Laptop> }
-
-fn score(model: Laptop, feature: Feature) -> Int {
-  scores = [
-    -model.dollars,
-    -model.grams,
-    model.battery_minutes,
-    model.screen_tenths,
-    model.speed_points,
-    model.memory_gb,
-    model.storage_gb,
-  ]
-  scores[Int(feature)]
-}
-
-fn Snapshot.candidates(self) -> List<Laptop> {
-  var left = copy @unseen
-  for feature in @held {
-    left.retain(other => score(other, feature) >= score(@model, feature))
+fn compare_with_plain(first: Laptop, all: [Laptop], pressed: [Press]) {
+  var trail = Trail(first), expected = PlainTrail(first, all)
+  for press in pressed {
+    move = press.move_on(trail)
+    expect trail.make(move, all) == expected.make(move)
+    expect trail.position == expected.behind.size
+    expect trail.here().model == expected.now.model
+    expect trail.stops
+      == expected.stops().map(it => Stop { model: it.model, request: it.request, held: it.holds() })
+    expect trail.candidates(all) == expected.now.candidates()
   }
-
-  left
 }
 
-fn Snapshot.improved(self, feature: Feature) -> Snapshot? {
-  nearest_first = @candidates().sorted_by(other => @model.distance(other))
-  model = try nearest_first.first_where(other => score(other, feature) > score(@model, feature))
-  Snapshot { model, held: @held, unseen: @unseen.filter(other => other != model) }
-}
-
-type Press = improve(Feature) | hold(Feature) | back
-
-test "any presses give the same models and candidates as the plain version" (
-  start: u8,
-  presses: List<Press>,
+test "any presses give the same stops and candidates as the plain version" (
+  start: ModelId,
+  pressed: List<Press>,
 ) {
-  first = catalog.models[start]
-  unseen = catalog.models.filter(other => other != first)
-  var trail = Trail(first)
-  var now = Snapshot { model: first, held: Set(), unseen }, earlier = List<Snapshot>()
-  for press in presses {
-    match press {
-      :improve(feature) => {
-        next = now.improved(feature)
-        expect trail.make(:ask(:better(feature)), catalog.models) == (next is not none)
-        if next is some(snapshot) { earlier.push(replace(edit now, snapshot)) }
-      }
-      :hold(feature) => {
-        expect trail.make(:toggle_hold(feature), catalog.models)
-        if now.held.has(feature) {
-          _ = now.held.swap_remove(feature)
-        } else {
-          _ = now.held.add(feature)
-        }
-      }
-      :back => {
-        expect trail.make(:step_to(trail.position - 1), catalog.models) == not earlier.is_empty()
-        if earlier.pop() is some(snapshot) { now = snapshot }
-      }
-    }
+  compare_with_plain(catalog.models[start], catalog.models, pressed)
+}
 
-    expect trail.here().model == now.model
-    expect trail.candidates(catalog.models) == now.candidates()
-  }
+test "every kind of press agrees with the plain version, from each of the 300 models" {
+  set_time_limit(120s)
+  for first in catalog.models { compare_with_plain(first, catalog.models, tour(first.id)) }
+}
+
+test "the plain version agrees on a catalog that's full of ties" (
+  doubled: List<Set<Feature>>,
+  seed: ModelId,
+  pressed: List<Press>,
+) {
+  all = List.filled_by(doubled.size, id => {
+    factors = Feature.all.map(feature => if doubled[id].has(feature) { 2 } else { 1 })
+    Laptop {
+      ..middling,
+      id,
+      dollars: 1000 * factors[0],
+      grams: 1500 * factors[1],
+      battery_minutes: 600 * factors[2],
+      screen_tenths: 140 * factors[3],
+      speed_points: 100 * factors[4],
+      memory_gb: 16 * factors[5],
+      storage_gb: 512 * factors[6],
+    }
+  })
+
+  compare_with_plain(all.last() else middling, all, tour(seed) + pressed)
 }

@@ -1,0 +1,108 @@
+// A slow, plain version of the trail, to compare the real one with. It's written from README.md,
+// and has to call none of the real code's functions, or a mistake in one would be in both.
+import ./laptop { Feature, Laptop }
+import ./requests { Request }
+import ./trail { Move }
+
+// A higher score is better.
+pub fn score(model: Laptop, feature: Feature) -> Int {
+  scores = [
+    -model.dollars,
+    -model.grams,
+    model.battery_minutes,
+    model.screen_tenths,
+    model.speed_points,
+    model.memory_gb,
+    model.storage_gb,
+  ]
+  scores[Int(feature)]
+}
+
+pub fn unlikeness(a: Laptop, b: Laptop) -> Int {
+  var total = 0
+  for i, weight in [5, 7, 5, 20, 5, 2, 1] {
+    (x, y) = (score(a, Feature.all[i]), score(b, Feature.all[i]))
+    thousandths = (x - y) * 1000 / (x + y)
+    total += weight * weight * thousandths * thousandths
+  }
+
+  total
+}
+
+// Each stop saves a whole list of the models that haven't been seen.
+pub data Snapshot { model: Laptop, request: Request, held: Set<Feature>, unseen: List<Laptop> }
+
+pub fn Snapshot.rise(self, other: Laptop, feature: Feature) -> Int {
+  score(other, feature) - score(@model, feature)
+}
+
+pub fn Snapshot.holds(self) -> List<Feature> { Feature.all.filter(feature => @held.has(feature)) }
+
+pub fn Snapshot.candidates(self) -> List<Laptop> {
+  var left = copy @unseen
+  for feature in @held { left.retain(other => @rise(other, feature) >= 0) }
+  left
+}
+
+pub fn Snapshot.matches(self, request: Request) -> List<Laptop> {
+  var left = @candidates()
+  match request {
+    :better(feature) => left.retain(other => @rise(other, feature) > 0)
+    :model(id) => left.retain(other => other.id == id)
+    :trade(tradeoff) => {
+      for gain in tradeoff.gains { left.retain(other => @rise(other, gain) > 0) }
+      left.retain(other => @rise(other, tradeoff.loss) < 0)
+    }
+  }
+
+  left
+}
+
+pub fn Snapshot.answer(self, request: Request) -> Laptop? {
+  var best: Laptop? = none, least = Int.max_value()
+  for other in @matches(request) {
+    gap = unlikeness(@model, other)
+    if gap < least { (best, least) = (other, gap) }
+  }
+
+  best
+}
+
+// Like a browser, it has one stack for Back and another for Forward.
+pub data PlainTrail { behind: List<Snapshot>, now: Snapshot, ahead: List<Snapshot> }
+
+pub fn PlainTrail.new(first: Laptop, catalog: [Laptop]) -> PlainTrail {
+  unseen = catalog.filter(other => other.id != first.id)
+  now = Snapshot { model: first, request: :model(first.id), held: Set(), unseen }
+  PlainTrail { behind: [], now, ahead: [] }
+}
+
+pub fn PlainTrail.stops(self) -> List<Snapshot> { @behind + [@now] + @ahead.reversed() }
+
+pub fn PlainTrail.make(edit self, move: Move) -> Bool {
+  match move {
+    :ask(request) => {
+      model = @now.answer(request) else return false
+      unseen = @now.unseen.filter(other => other.id != model.id)
+      next = Snapshot { model, request, held: @now.held, unseen }
+      @behind.push(replace(edit @now, next))
+      @ahead.clear()
+    }
+    :toggle_hold(feature) => {
+      if not @now.held.add(feature) { _ = @now.held.swap_remove(feature) }
+      @ahead.clear()
+    }
+    :step_to(position) => {
+      if position < 0 or position > @behind.size + @ahead.size { return false }
+      while @behind.size > position and @behind.pop() is some(stop) {
+        @ahead.push(replace(edit @now, stop))
+      }
+
+      while @behind.size < position and @ahead.pop() is some(stop) {
+        @behind.push(replace(edit @now, stop))
+      }
+    }
+  }
+
+  true
+}
