@@ -59,8 +59,18 @@ fn read_move(word: Str) -> Move? {
 }
 
 fn read_tradeoff(word: Str) -> Tradeoff? {
+  claim if result?.gains is some(read_gains) {
+    read_gains.size == 1 or (read_gains.size == 2 and read_gains[0] != read_gains[1])
+  }
+
   (names, some(loss)) = word.cut_text("-for-") else return none
-  var gains = List<Feature>()
-  for name in names.split('-') { gains.push(try Feature.from_name(name)) }
+  (first, second) = names.cut('-')
+  var gains: List<Feature> = [try Feature.from_name(first)]
+  if second is some(name) {
+    gain = try Feature.from_name(name)
+    if gains.has(gain) { return none }
+    gains.push(gain)
+  }
+
   Tradeoff { gains, loss: try Feature.from_name(loss) }
 }

@@ -19,6 +19,8 @@ test "a link that's damaged, or that breaks a hold, is refused" {
     "43.at-1",
     "43.-for-price",
     "43.price-for-price",
+    "43.price-price-for-speed",
+    "43.price-weight-battery-for-screen",
     "43.hold-price.23",
   )
   expect read(text, catalog.models) is none
