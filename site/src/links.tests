@@ -1,4 +1,5 @@
 import ./catalog
+import ./presses { ModelId, Press, tour }
 
 test "a link with every kind of move reads back as it was written" {
   text = "43.hold-price.weight.hold-price.price-weight-for-screen.23.hold-speed.at-1"
@@ -26,21 +27,19 @@ test "a link that's damaged, or that breaks a hold, is refused" {
   expect read(text, catalog.models) is none
 }
 
-type Press = improve(Feature) | trade(Feature, Feature) | pick(u8) | hold(Feature) | back
-
-test "any trail reads back the same" (start: u8, presses: List<Press>) {
+test "any trail reads back the same" (start: ModelId, pressed: List<Press>) {
   var trail = Trail(catalog.models[start])
-  for press in presses {
-    move: Move = match press {
-      :improve(feature) => :ask(:better(feature))
-      :trade(gain, loss) => :ask(:trade(Tradeoff { gains: [gain], loss }))
-      :pick(id) => :ask(:model(id))
-      :hold(feature) => :toggle_hold(feature)
-      :back => :step_to(trail.position - 1)
-    }
-
-    _ = trail.make(move, catalog.models)
-  }
-
+  for press in pressed { _ = trail.make(press.move_on(trail), catalog.models) }
   expect read(write(trail), catalog.models) == trail
+}
+
+test "a trail reads back after every kind of press, from each of the 300 models" {
+  set_time_limit(120s)
+  for first in catalog.models {
+    var trail = Trail(first)
+    for press in tour(first.id) {
+      _ = trail.make(press.move_on(trail), catalog.models)
+      expect read(write(trail), catalog.models) == trail
+    }
+  }
 }
