@@ -1,7 +1,8 @@
 // A slow, plain version of the trail, to compare the real one with. It's written from README.md,
 // and has to call none of the real code's functions, or a mistake in one would be in both.
 import ./laptop { Feature, Laptop }
-import ./requests { Request }
+import ./requests { Request, Tradeoff }
+import ./tradeoffs { Pattern }
 import ./trail { Move }
 
 // A higher score is better.
@@ -66,6 +67,35 @@ pub fn Snapshot.answer(self, request: Request) -> Laptop? {
   }
 
   best
+}
+
+pub fn Snapshot.cards(self) -> List<Pattern> {
+  candidates = @candidates()
+  var found = List<(Pattern, Int)>()
+  for loss in Feature.all {
+    losers = candidates.count(other => @rise(other, loss) < 0)
+    for i, first in Feature.all {
+      with_first = candidates.filter(other => @rise(other, first) > 0)
+      for second in Feature.all[i..] {
+        gainers = with_first.filter(other => @rise(other, second) > 0)
+        payers = gainers.count(other => @rise(other, loss) < 0)
+        if payers < 2 or payers < gainers.size - payers { continue }
+        tradeoff = Tradeoff { gains: Feature.all.filter(it => it == first or it == second), loss }
+        beyond_chance = payers * candidates.size - gainers.size * losers
+        found.push((Pattern { tradeoff, gainers: gainers.size, payers }, beyond_chance))
+      }
+    }
+  }
+
+  var cards = List<Pattern>()
+  while cards.size < 4 {
+    card = copy (found.min_by(it => -it.1) else break).0
+    found.retain(((other, _)) => other.tradeoff.gains != card.tradeoff.gains)
+    found.retain(((other, _)) => other.tradeoff.loss != card.tradeoff.loss)
+    cards.push(card)
+  }
+
+  cards.sorted_by(card => -card.payers)
 }
 
 // Like a browser, it has one stack for Back and another for Forward.

@@ -1,4 +1,5 @@
 import ./catalog
+import ./plain { PlainTrail }
 import ./samples { brick, feather, middling, tiny, trim, twin }
 
 test "two of the three lighter models cost more" {
@@ -49,5 +50,17 @@ test "the catalog's models have a few tradeoffs, all different, the most common 
     expect Set.of(found.map(pattern => pattern.tradeoff.loss)).size == found.size
     expect Set.of(found.map(pattern => pattern.tradeoff.gains)).size == found.size
     for i in 1..found.size { expect found[i - 1].payers >= found[i].payers }
+  }
+}
+
+test "each model has the same cards as in the plain version, with up to two holds" {
+  set_time_limit(120s)
+  for model in catalog.models {
+    var expected = PlainTrail(model, catalog.models)
+    for i in 0..model.id % 3 {
+      expect expected.make(:toggle_hold(Feature.all[(model.id + i) % 7]))
+    }
+
+    expect common(model, expected.now.candidates()) == expected.now.cards()
   }
 }
