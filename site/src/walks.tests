@@ -1,0 +1,238 @@
+// Makes the same presses on the page and on the plain trail, and reads the page back after each.
+// The wording comes from words.stet, which has its own tests.
+import random { Rng }
+import test_tabs { BrowserTab, css, open_tab, role }
+import ./catalog
+import ./dead_ends { DeadEnd }
+import ./laptop { Feature, Laptop }
+import ./links
+import ./plain { PlainTrail, Snapshot }
+import ./presses { ModelId }
+import ./reading { click_each, shown_model }
+import ./requests { Request }
+import ./trail { Move }
+import ./words
+
+with test_tabs
+
+// A number chooses among the controls that are there, and wraps around.
+type Control =
+  | wish(Feature)
+  | wish_key(Feature)
+  | hold(Feature)
+  | hold_key(Feature)
+  | card(Int)
+  | dot(Int)
+  | row(Int)
+  | back
+  | back_key
+  | forward
+  | forward_key
+  | stop(Int)
+  | heading(Int)
+  | reload
+
+// Returns the move that this should have made.
+fn use(tab: BrowserTab, trail: PlainTrail, control: Control) -> Move? {
+  (position, size) = (trail.behind.size, trail.stops().size)
+  match control {
+    :wish(feature) => {
+      tab.click(words.wish(feature))
+      :ask(:better(feature))
+    }
+    :wish_key(feature) => {
+      tab.press("{Int(feature) + 1}")
+      :ask(:better(feature))
+    }
+    :hold(feature) => {
+      tab.click("Hold {feature.name}")
+      :toggle_hold(feature)
+    }
+    :hold_key(feature) => {
+      tab.press("h")
+      tab.press("{Int(feature) + 1}")
+      :toggle_hold(feature)
+    }
+    :card(n) => {
+      request = Request.trade((try choose(trail.now.cards(), n)).tradeoff)
+      tab.click(words.asked(request))
+      :ask(request)
+    }
+    :dot(n) => {
+      model = try choose(trail.now.candidates(), n)
+      tab.click("Map")
+
+      // A pointer would miss a dot that lies under another.
+      tab.fire_event(css("#dot-{model.id}"), "click")
+      tab.click("Go to this one")
+      :ask(:model(model.id))
+    }
+    :row(n) => {
+      model = try choose(nearest_first(trail.now), n % 10)
+      click_each(tab, ["List", role(:button, model.name)])
+      :ask(:model(model.id))
+    }
+    :back => {
+      if position > 0 { tab.click("Back") }
+      :step_to(position - 1)
+    }
+    :back_key => {
+      tab.press("b")
+      :step_to(position - 1)
+    }
+    :forward => {
+      if position < size - 1 { tab.click("Forward") }
+      :step_to(position + 1)
+    }
+    :forward_key => {
+      tab.press("f")
+      :step_to(position + 1)
+    }
+    :stop(n) => {
+      tab.click("Stop {n % size + 1}: {trail.stops()[n % size].model.name}")
+      :step_to(n % size)
+    }
+    :heading(n) => {
+      if size > 1 { tab.click("Return to {trail.stops()[n % size].model.name}") }
+      :step_to(n % size)
+    }
+    :reload => {
+      tab.reload()
+      none
+    }
+  }
+}
+
+fn choose<T: Copy + Owned>(choices: [T], n: Int) -> T? {
+  if choices.is_empty() { none } else { choices[n % choices.size] }
+}
+
+fn nearest_first(now: Snapshot) -> List<Laptop> {
+  now.candidates().sorted_by(other => plain.unlikeness(now.model, other))
+}
+
+fn read_costs(tab: BrowserTab, within: Str, now: Snapshot, request: Request, answer: Laptop) {
+  costs = Feature.all.filter(feature => now.rise(answer, feature) < 0)
+  unavoidable = costs.filter(feature => now.matches(request).all(it => now.rise(it, feature) < 0))
+  expect tab.texts(css("{within} .cost:not(.free)"))
+    == costs.map(feature => words.change(now.model, answer, feature))
+  expect tab.texts(css("{within} .unavoidable"))
+    == unavoidable.map(feature => words.change(now.model, answer, feature))
+  expect tab.is_visible(css("{within} .free")) == costs.is_empty()
+}
+
+fn read_wish(tab: BrowserTab, now: Snapshot, feature: Feature) {
+  row = "#feature-{feature.name}"
+  answer = now.answer(:better(feature))
+  expect tab.texts(css("{row} .figure b")) == [words.figure(now.model, feature)]
+  expect tab.attribute(css("{row} .hold"), "aria-pressed") == "{now.held.has(feature)}"
+  expect tab.has_text(css("{row} .hold"), "Held") == now.held.has(feature)
+  expect tab.attribute(css("{row} .wish"), "aria-disabled") == "{answer is none}"
+  expect tab.is_visible(css("{row} .none")) == (answer is none)
+  if answer is some(model) {
+    expect tab.texts(css("{row} .gain")) == [words.change(now.model, model, feature)]
+    read_costs(tab, row, now, :better(feature), model)
+  } else {
+    unseen = now.unseen.count(other => now.rise(other, feature) > 0)
+    is_beaten = catalog.models.any(other => now.rise(other, feature) > 0)
+    reason: DeadEnd = if unseen > 0 {
+      :held_back(unseen)
+    } else if is_beaten {
+      :already_seen
+    } else {
+      :unbeaten
+    }
+
+    expect tab.texts(css("{row} .catch")) == [words.why_none(reason)]
+  }
+}
+
+fn read_cards(tab: BrowserTab, now: Snapshot) {
+  cards = now.cards()
+  expect tab.texts(css(".deal strong")) == cards.map(card => words.asked(:trade(card.tradeoff)))
+  for i, card in cards {
+    model = now.answer(:trade(card.tradeoff)) else panic("two candidates make it")
+    gains = card.tradeoff.gains.map(gain => words.change(now.model, model, gain))
+    expect tab.texts(css("#deal-{i} .share"))
+      == ["{card.payers} of the {card.gainers} that gain this have that catch"]
+    expect tab.texts(css("#deal-{i} .closest")) == ["{model.name} {gains.join(", ")}"]
+    read_costs(tab, "#deal-{i}", now, :trade(card.tradeoff), model)
+  }
+}
+
+fn read_footsteps(tab: BrowserTab, trail: PlainTrail) {
+  expect tab.texts(css(".stop span")) == trail.stops().map(stop => stop.model.name)
+  expect tab.texts(css(".stop small")) == arrivals(trail.stops())
+  expect tab.texts(css(".stop[aria-current] span")) == [trail.now.model.name]
+  expect tab.count(css(".stop.ahead")) == trail.ahead.size
+  expect tab.is_disabled("Back") == trail.behind.is_empty()
+  expect tab.is_disabled("Forward") == trail.ahead.is_empty()
+  expect tab.texts(css("#remaining")) == ["{trail.now.candidates().size}"]
+}
+
+fn arrivals(stops: [Snapshot]) -> List<Text> {
+  List.filled_by(stops.size, i => words.arrival(i, stops[i].request))
+}
+
+fn read_address(tab: BrowserTab, trail: PlainTrail) {
+  linked = links.read(tab.address().replace("/?trail=", ""), catalog.models)
+    else panic("the address has no trail")
+  expect linked.position == trail.behind.size
+  expect linked.stops.map(stop => (stop.model.id, stop.held))
+    == trail.stops().map(stop => (stop.model.id, stop.holds()))
+}
+
+fn walk(start: ModelId, controls: [Control]) {
+  tab = open_tab("/?trail={start}")
+  var trail = PlainTrail(catalog.models[start], catalog.models)
+  for control in controls {
+    if use(tab, trail, control) is some(move) { _ = trail.make(move) }
+    expect shown_model(tab) == trail.now.model.name
+    for feature in Feature.all { read_wish(tab, trail.now, feature) }
+    read_cards(tab, trail.now)
+    read_footsteps(tab, trail)
+    read_address(tab, trail)
+  }
+}
+
+test "the page agrees with the plain trail after each kind of control" {
+  set_time_limit(120s)
+
+  walk(each(43, 299), [
+    :wish(:weight), :card(0), :hold_key(:battery), :row(2), :wish_key(:price), :hold(:screen),
+    :dot(280), :stop(1), :forward, :forward_key, :back_key, :reload, :heading(0), :heading(3),
+    :back, :hold(:battery), :card(1), :hold(:price), :hold(:speed), :hold(:weight), :card(0),
+    :wish(:storage),
+  ])
+}
+
+test "a dot that lies under another leads to its own model" { walk(24, [:dot(9)]) }
+
+fn random_control(edit rng: Rng) -> Control {
+  (feature, n) = (Feature.all[rng.below(Feature.all.size)], rng.below(300))
+  controls: List<Control> = [
+    :wish(feature),
+    :wish_key(feature),
+    :hold(feature),
+    :hold_key(feature),
+    :card(n),
+    :dot(n),
+    :row(n),
+    :back,
+    :back_key,
+    :forward,
+    :forward_key,
+    :stop(n),
+    :heading(n),
+    :reload,
+  ]
+  controls[rng.below(controls.size)]
+}
+
+// Reading the page is slow, so this takes a few long walks, and not hundreds of short ones.
+test "the page agrees with the plain trail after random presses" {
+  set_time_limit(120s)
+  var rng = random.new(each(0..6))
+  start = rng.below(300)
+  walk(start, List.filled_by(20, _ => random_control(edit rng)))
+}
