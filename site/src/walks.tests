@@ -15,6 +15,8 @@ import ./words
 
 with test_tabs
 
+const rows_on_a_page = 25
+
 // A number chooses among the controls that are there, and wraps around.
 type Control =
   | wish(Feature)
@@ -111,13 +113,15 @@ fn nearest_first(now: Snapshot) -> List<Laptop> {
   now.candidates().sorted_by(other => plain.unlikeness(now.model, other))
 }
 
+fn changes(from: Snapshot, to: Laptop, features: [Feature]) -> List<Text> {
+  features.map(feature => words.change(from.model, to, feature))
+}
+
 fn read_costs(tab: BrowserTab, within: Str, now: Snapshot, request: Request, answer: Laptop) {
   costs = Feature.all.filter(feature => now.rise(answer, feature) < 0)
   unavoidable = costs.filter(feature => now.matches(request).all(it => now.rise(it, feature) < 0))
-  expect tab.texts(css("{within} .cost:not(.free)"))
-    == costs.map(feature => words.change(now.model, answer, feature))
-  expect tab.texts(css("{within} .unavoidable"))
-    == unavoidable.map(feature => words.change(now.model, answer, feature))
+  expect tab.texts(css("{within} .cost:not(.free)")) == changes(now, answer, costs)
+  expect tab.texts(css("{within} .unavoidable")) == changes(now, answer, unavoidable)
   expect tab.is_visible(css("{within} .free")) == costs.is_empty()
 }
 
@@ -152,7 +156,7 @@ fn read_cards(tab: BrowserTab, now: Snapshot) {
   expect tab.texts(css(".deal strong")) == cards.map(card => words.asked(:trade(card.tradeoff)))
   for i, card in cards {
     model = now.answer(:trade(card.tradeoff)) else panic("two candidates make it")
-    gains = card.tradeoff.gains.map(gain => words.change(now.model, model, gain))
+    gains = changes(now, model, card.tradeoff.gains)
     expect tab.texts(css("#deal-{i} .share"))
       == ["{card.payers} of the {card.gainers} that gain this have that catch"]
     expect tab.texts(css("#deal-{i} .closest")) == ["{model.name} {gains.join(", ")}"]
@@ -174,6 +178,55 @@ fn arrivals(stops: [Snapshot]) -> List<Text> {
   List.filled_by(stops.size, i => words.arrival(i, stops[i].request))
 }
 
+fn read_stage(tab: BrowserTab, trail: PlainTrail) {
+  model = trail.now.model
+  expect shown_model(tab) == model.name
+  left = trail.behind.last() else trail.now
+  gains = Feature.all.filter(feature => left.rise(model, feature) > 0)
+  losses = Feature.all.filter(feature => left.rise(model, feature) < 0)
+  expect tab.texts(css(".caption .gain")) == changes(left, model, gains)
+  expect tab.texts(css(".caption .loss")) == changes(left, model, losses)
+}
+
+fn read_comparison(tab: BrowserTab, trail: PlainTrail) {
+  (now, stops) = (trail.now, trail.stops())
+  if stops.size == 1 { return }
+  expect tab.texts(css(".heading b")) == stops.map(stop => stop.model.name)
+  expect tab.texts(css(".heading small")) == arrivals(stops)
+  expect tab.texts(css(".heading.present b")) == [now.model.name]
+
+  var figures = List<Text>(), held = List<Text>(), gains = List<Text>(), losses = List<Text>()
+  for feature in Feature.all {
+    for stop in stops {
+      figure = words.figure(stop.model, feature)
+      change = words.change(now.model, stop.model, feature)
+      figures.push(figure)
+      if stop.held.has(feature) { held.push(figure) }
+      if now.rise(stop.model, feature) > 0 { gains.push(change) }
+      if now.rise(stop.model, feature) < 0 { losses.push(change) }
+    }
+  }
+
+  expect tab.texts(css(".entry b")) == figures
+  expect tab.texts(css(".entry b:has([aria-label=held])")) == held
+  expect tab.texts(css(".entry .gain")) == gains
+  expect tab.texts(css(".entry .loss")) == losses
+}
+
+fn read_map(tab: BrowserTab, trail: PlainTrail) {
+  now = trail.now
+  ruled_out = catalog.models.count(other => now.holds().any(held => now.rise(other, held) < 0))
+  expect tab.count(css(".candidate")) == now.candidates().size
+  expect tab.count(css(".ruled-out")) == ruled_out
+  expect tab.count(css(".route circle")) == trail.behind.size + 1
+}
+
+fn read_list(tab: BrowserTab, now: Snapshot) {
+  var names = nearest_first(now).map(model => model.name)
+  names.truncate(rows_on_a_page)
+  expect tab.texts(css("tbody .link")) == names
+}
+
 fn read_address(tab: BrowserTab, trail: PlainTrail) {
   linked = links.read(tab.address().replace("/?trail=", ""), catalog.models)
     else panic("the address has no trail")
@@ -187,10 +240,12 @@ fn walk(start: ModelId, controls: [Control]) {
   var trail = PlainTrail(catalog.models[start], catalog.models)
   for control in controls {
     if use(tab, trail, control) is some(move) { _ = trail.make(move) }
-    expect shown_model(tab) == trail.now.model.name
+    read_stage(tab, trail)
     for feature in Feature.all { read_wish(tab, trail.now, feature) }
     read_cards(tab, trail.now)
     read_footsteps(tab, trail)
+    read_comparison(tab, trail)
+    if tab.count(css(".atlas")) == 1 { read_map(tab, trail) } else { read_list(tab, trail.now) }
     read_address(tab, trail)
   }
 }
