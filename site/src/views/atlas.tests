@@ -37,6 +37,22 @@ test "the route joins the stops that have been walked" {
   expect tab.count(css(".route line")) == 0
 }
 
+test "each leg of the route starts at the stop before, and a number sits on its stop" {
+  tab = open_tab("/?trail=0.43.23")
+  expect percents(tab, ".route line:last-of-type", ["x1", "y1", "x2", "y2"])
+    == [30.0, 67.0, 66.0, 23.0]
+  expect percents(tab, ".route text:last-of-type", ["x", "y"]) == [66.0, 23.0]
+}
+
+test "a dot that's ruled out stays where it was" {
+  tab = open_tab("/")
+  place =
+    ["cx", "cy"].map(name => "[{name}='{tab.attribute(css("#dot-23"), name) else ""}']").join("")
+  expect tab.count(css(".ruled-out{place}")) == 0
+  tab.click("Hold price")
+  expect tab.count(css(".ruled-out{place}")) == 1
+}
+
 test "a hold grays out the dots that it rules out, even one that was picked" {
   tab = open_tab("/")
   tab.click(css("#dot-23"))

@@ -30,3 +30,9 @@ test "the strong and weak points are measured against the whole catalog" {
   expect tab.texts(css(".points dd"))
     == ["Price beats 65% of models", "Battery trails 67% of models"]
 }
+
+test "the strong and weak points are those of the present stop" {
+  tab = open_tab("/?trail=23.43.0.at-1")
+  expect tab.texts(css(".points dd"))
+    == ["Price beats 65% of models", "Battery trails 67% of models"]
+}
