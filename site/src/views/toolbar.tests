@@ -1,4 +1,4 @@
-import test_tabs { css, open_tab }
+import test_tabs { css, open_tab, wait }
 import ../reading { click_each, first_model, shown_model }
 
 with test_tabs
@@ -12,6 +12,36 @@ test "starting over clears the trail and the holds, and can be undone" {
   tab.click("Undo")
   expect shown_model(tab) == "Marlow Porch 14 Mk 4"
   expect tab.address() == "/?trail=43.hold-price.weight"
+}
+
+test "Undo brings back the stops ahead, even from the first stop" {
+  tab = open_tab("/?trail=43.weight.at-0")
+  click_each(tab, ["Start over", "Gaming laptop", "Undo"])
+  expect tab.address() == "/?trail=43.weight.at-0"
+}
+
+test "a trail stays cleared if Undo isn't pressed" {
+  tab = open_tab("/?trail=43.weight")
+  click_each(tab, ["Start over", "Gaming laptop", "Cheaper"])
+  expect tab.is_visible("Undo")
+  wait(1m)
+  expect not tab.is_visible("Undo")
+  expect tab.texts(css(".stop small")) == ["1. Start", "2. Cheaper"]
+}
+
+test "when two Undos are on offer at once, each keeps its own trail" {
+  tab = open_tab("/?trail=43.weight")
+  click_each(tab, ["Start over", "Gaming laptop", "Cheaper"])
+  second = tab.address()
+  click_each(tab, ["Start over", "Budget laptop"])
+
+  // F8 goes to the newest one.
+  for address in [second, "/?trail=43.weight"] {
+    tab.press("f8")
+    tab.press("enter")
+    wait(1s)
+    expect tab.address() == address
+  }
 }
 
 test "a surprise is another model" {
