@@ -1,6 +1,8 @@
 import widgets/shortcuts
 import widgets/toasts
+import ./catalog
 import ./session
+import ./trail { Trail }
 import ./views/comparison { Comparison }
 import ./views/deals { Deals }
 import ./views/footsteps { Footsteps }
@@ -9,6 +11,9 @@ import ./views/remaining { Remaining }
 import ./views/stage { Stage }
 import ./views/toolbar { CopyLink, StartOver }
 import ./views/wishes { Wishes }
+
+// Whichever control makes a move, it's made with the whole catalog.
+claim before Trail.make(_, _, models) { models == catalog.models }
 
 view Page() {
   var listener = shortcuts.Listener()

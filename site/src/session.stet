@@ -24,6 +24,11 @@ task report_damaged_link {
 fn update_address() { router.replace("?trail={links.write(@trail)}") }
 
 pub fn make(move: Move) {
+  // It makes just the move that it's given, and the address follows.
+  claim Trail.make.calls.size == 1
+  claim before Trail.make(_, made, _) { made == move }
+  claim after Trail.make(_, _, _) returned true { update_address called }
+
   if @trail.make(move, catalog.models) { update_address() }
 }
 
