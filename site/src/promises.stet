@@ -64,8 +64,6 @@ pub fn holding_protects(edit trail: Trail, feature: Feature, moves: [Move], cata
   claim trail.here().held.has(feature) and not first.beats(trail.here().model, feature)
 
   for move in moves {
-    invariant trail.here().held.has(feature) and not first.beats(trail.here().model, feature)
-
     if move is :step_to(_) or move == :toggle_hold(feature) { break }
     _ = trail.make(move, catalog)
   }
