@@ -94,7 +94,7 @@ pub fn stepping_back_restores(
 }
 
 // The same goes for leaving by Forward or Back, and for passing the stop in either direction. Only
-// asking or changing a hold, at that stop or before it, ends this.
+// doing something new at an earlier stop, or changing a hold at this one, ends that.
 pub fn wandering_restores(edit trail: Trail, moves: [Move], catalog: [Laptop]) {
   spec before = old trail
   claim trail.here() == before.here()
@@ -104,7 +104,8 @@ pub fn wandering_restores(edit trail: Trail, moves: [Move], catalog: [Laptop]) {
   for move in moves {
     invariant home < trail.stops.size and trail.stops[..home + 1] == before.walked()
 
-    if move is not :step_to(_) and trail.position <= home { break }
+    if move is not :step_to(_) and trail.position < home { break }
+    if move is :toggle_hold(_) and trail.position == home { break }
     _ = trail.make(move, catalog)
   }
 
