@@ -24,27 +24,35 @@ The address holds the trail, so you can reload it or send it to a friend. The ke
 - Stepping back restores the holds that you left that stop with, so a hold from later on doesn't prevent it. The stops ahead are kept until you ask for something or change a hold. Starting over clears both trail and holds.
 - A bigger screen counts as better, since the brief gives a smaller one as a drawback.
 - "Most similar" is by the weighted, squared, relative differences of the seven features. A tie goes to the model that's first in the catalog.
-- A tradeoff is one or two gains and one loss. It's common if at least two candidates make it, and at least half of those that have its gains.
+- A tradeoff is one or two gains and one loss. It's common if at least two candidates make it, and at least half of those that have its gains. When they compete for a card, it goes to the one that the most candidates make beyond what chance would give.
 
 ## What's proved
 
-These hold for every catalog and every trail, for calls that return. The first three are the brief's, and are stated in [promises.stet](site/src/promises.stet).
+These hold for every catalog and every trail, for calls that return. A trail can be changed only by `Trail.make`, which is what the page calls, and 1 to 4 are about that. The first three are the brief's, and are stated in [promises.stet](site/src/promises.stet).
 
-1. Asking for lighter gives a strictly lighter model whenever a candidate is lighter. Otherwise it answers that there's none, and changes nothing. The same goes for every other feature.
-2. A feature is no worse at the end of any stretch of the trail along which it was held. A request carries the holds on to the next stop, and changing one hold leaves the others alone.
-3. After leaving a stop by a request, and doing anything further along the trail, stepping back gives the same model, the same holds and the same candidates in the same order.
-4. No candidate that meets a request is more similar than the one chosen. The measure of similarity itself is only tested.
-5. An offer names the model that its request leads to, and exactly the features that would get worse. One is marked unavoidable just when every matching candidate is worse on it.
-6. A tradeoff's two counts are true of the candidates, and at least two of them make it. Which tradeoffs get shown is only tested.
-7. "Nothing in the catalog beats it" is the reason given just when that's so, and the trail is blamed only if every better model is on it. The count of models that holds rule out is only tested.
+1. Asking for lighter gives a strictly lighter model whenever a candidate is lighter. Otherwise it answers that there's none, and changes nothing. The same goes for every other feature. Likewise a trade gives a model with all of its gains and its loss, and picking a model goes to that one, whenever a candidate fits.
+2. A feature is no worse at the end of any stretch of the trail along which it was held. It stays held whatever you ask for, and whichever other holds you change.
+3. Coming back to a stop gives the same model, the same holds and the same candidates in the same order. That's so whatever you did in between, unless you asked for something or changed a hold at an earlier stop, or changed one at that stop.
+4. A request or a change of hold keeps the stops behind, and drops those ahead. You can step to any stop, and that changes none of them. A new trail has one stop and no holds.
+5. The candidates are exactly the models that you haven't passed through and that are no worse on anything held, in the catalog's order.
+6. No candidate that meets a request is more similar than the one chosen, and a tie goes to the first. The measure of similarity itself is only tested.
+7. An offer names the model that its request leads to, and exactly the features that would get worse. One is marked unavoidable just when every matching candidate is worse on it.
+8. Each card has one or two gains and one loss, and its two counts are true of the candidates. At least two of them make it, and at least half of those that have its gains. There are at most four cards, with the most common first, and no two have the same gains or the same loss. A common tradeoff is left out only if there are four cards, or one has the same gains or loss. So there's a card whenever any tradeoff is common. Which ones win when they compete is only tested.
+9. "Nothing in the catalog beats it" is the reason given just when that's so, and the trail is blamed only if every better model is on it. When holds are blamed, the count is that of the better models, not yet passed through, that they rule out.
+
+The page's own code is proved to give `Trail.make` the whole catalog and the move that a control sent, and to update the address after a move that's made. That assumes Stet's experimental model of a page. The proofs stop there: none says which move a control sends, which values a view passes to the rules, or what it draws.
 
 ## What's only tested
 
-- All that's drawn: the figures and their wording, the cards, the comparison, the map, the list, and the strong and weak points. Page tests read these back, and check that each control makes the right move.
-- That the catalog has 300 different names with believable figures.
+- That each control makes the right move, and all that's drawn: the figures and their wording, the cards, the comparison, the map, the list, and the strong and weak points. Page tests read these back.
+- Start over and Undo, which replace the whole trail.
+- That the catalog has 300 different ids and names, with believable figures. A pick goes by its id.
 - That a link reads back as the same trail, and a damaged one is refused. A link is read by making its moves again, so it can't break the rules above. Changing the catalog or the measure of similarity changes where old links lead.
+- That nothing panics. An index, a sum or a figure's range is checked at run time wherever the compiler couldn't prove it safe.
 
-Random sequences of presses are also compared with a plain version of the trail. The page has been looked at only in Chromium, and hasn't been tried with a screen reader.
+[plain.tests](site/src/plain.tests) is a plain version of the trail and the cards, which calls none of the real code. Every kind of move is compared with it from each of the 300 models, and so are random sequences of moves, and catalogs full of ties. [walks.tests](site/src/walks.tests) presses the page's own controls, and compares what's shown with the plain version after each press.
+
+The page has been looked at only in Chromium, and hasn't been tried with a screen reader.
 
 ## The code
 
