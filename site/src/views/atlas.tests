@@ -1,4 +1,4 @@
-import test_tabs { BrowserTab, css, open_tab, wait }
+import test_tabs { BoundingBox, BrowserTab, css, open_tab, wait }
 import ../reading { click_each, shown_model }
 
 with test_tabs
@@ -70,4 +70,20 @@ test "a dot can be picked while the map is zoomed in" {
   expect tab.bounding_box(css("#dot-10")).width > width
   tab.click(css("#dot-10"))
   expect tab.texts(css("aside h3")) == ["Oddy Fresco 17"]
+}
+
+fn middle(box: BoundingBox) -> (F64, F64) { (box.x + box.width / 2.0, box.y + box.height / 2.0) }
+
+// Presses a point of the window, whichever dot is on top there.
+fn press_at(tab: BrowserTab, point: (F64, F64)) {
+  atlas = tab.bounding_box(css(".atlas"))
+  tab.point_at(css(".atlas"), point.0 - atlas.x, point.1 - atlas.y)
+  tab.pointer_down()
+  tab.pointer_up()
+}
+
+test "pressing the middle of a dot picks it, and not its neighbor" {
+  tab = open_tab("/")
+  press_at(tab, middle(tab.bounding_box(css("#dot-6"))))
+  expect tab.texts(css("aside h3")) == [catalog.models[6].name]
 }
