@@ -1,4 +1,5 @@
-import test_tabs { BoundingBox, BrowserTab, css, open_tab, wait }
+import random
+import test_tabs { BrowserTab, css, open_tab, wait }
 import ../reading { click_each, shown_model }
 
 with test_tabs
@@ -72,18 +73,55 @@ test "a dot can be picked while the map is zoomed in" {
   expect tab.texts(css("aside h3")) == ["Oddy Fresco 17"]
 }
 
-fn middle(box: BoundingBox) -> (F64, F64) { (box.x + box.width / 2.0, box.y + box.height / 2.0) }
+// Points are in pixels from the corner of the map's frame, since a press may scroll the page.
+fn middles(tab: BrowserTab, selector: Str) -> List<(F64, F64)> {
+  frame = tab.bounding_box(css(".frame"))
+  tab.bounding_boxes(css(selector))
+    .map(box => (box.x + box.width / 2.0 - frame.x, box.y + box.height / 2.0 - frame.y))
+}
 
-// Presses a point of the window, whichever dot is on top there.
-fn press_at(tab: BrowserTab, point: (F64, F64)) {
-  atlas = tab.bounding_box(css(".atlas"))
-  tab.point_at(css(".atlas"), point.0 - atlas.x, point.1 - atlas.y)
-  tab.pointer_down()
-  tab.pointer_up()
+// Presses a point, whichever dot is on top there.
+fn press_at(tab: BrowserTab, point: (F64, F64), by_finger: Bool = false) {
+  if by_finger {
+    tab.finger_down(css(".frame"), point.0, point.1)
+    tab.finger_up()
+  } else {
+    tab.point_at(css(".frame"), point.0, point.1)
+    tab.pointer_down()
+    tab.pointer_up()
+  }
 }
 
 test "pressing the middle of a dot picks it, and not its neighbor" {
   tab = open_tab("/")
-  press_at(tab, middle(tab.bounding_box(css("#dot-6"))))
+  press_at(tab, middles(tab, "#dot-6")[0])
   expect tab.texts(css("aside h3")) == [catalog.models[6].name]
+}
+
+fn pixels_between(a: (F64, F64), b: (F64, F64)) -> F64 { (a.0 - b.0).hypot(a.1 - b.1) }
+
+test "a press on any dot picks the nearest, whatever the axes, the screen and the zoom" {
+  set_time_limit(120s)
+  (width, zooms) = (each(1280, 390), each(0, 1))
+  var rng = random.new(width + zooms), features = Feature.all.map(it => it)
+  tab = open_tab("/")
+  tab.resize(width, 800)
+  for _ in 0..zooms { tab.click("Zoom in") }
+  for turn in 0..8 {
+    // Two quick presses would zoom the map.
+    wait(1s)
+    (center, dots) = (middles(tab, ".frame")[0], middles(tab, ".candidate"))
+    in_sight = dots.filter(dot => pixels_between(dot, center) < 150.0)
+    aim = in_sight[rng.below(in_sight.size)]
+    point = (aim.0 + F64(rng.between(-3, 3)), aim.1 + F64(rng.between(-3, 3)))
+    press_at(tab, point, by_finger: turn % 2 == 1)
+
+    // Of two dots that are as near to within half a pixel, either will do.
+    miss = pixels_between(point, middles(tab, ".picked")[0])
+    expect dots.all(dot => miss < pixels_between(point, dot) + 0.5)
+
+    rng.shuffle(edit features)
+    tab.type("Across", features[0].name)
+    tab.type("Up", features[1].name)
+  }
 }
