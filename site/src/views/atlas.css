@@ -22,9 +22,11 @@ select { width: auto }
 
 /* The clear stroke makes a dot easier to hit. */
 .candidate { fill: var(--dot); fill-opacity: 0.75; stroke: transparent; stroke-width: 6; cursor: pointer }
-.candidate:hover, .picked { fill-opacity: 1; stroke: var(--foreground) }
+svg:hover .aimed, .picked { fill-opacity: 1; stroke: var(--foreground) }
 
-.route { pointer-events: none }
+/* Only a candidate's dot can be pressed. */
+.grid, .tick, .ruled-out, .route { pointer-events: none }
+
 .route line { stroke: var(--gain); stroke-width: 2 }
 .route circle { fill: var(--gain); stroke: var(--sheet); stroke-width: 1.5 }
 .route text { fill: var(--sheet); font-size: 10px; font-weight: 700; text-anchor: middle }

@@ -64,9 +64,29 @@ fn x_of(axis: Axis, model: Laptop) -> F64 { axis.percent(model.amount(axis.featu
 
 fn y_of(axis: Axis, model: Laptop) -> F64 { 100.0 - x_of(axis, model) }
 
+// Dots overlap, so the one that's meant is the nearest to the pointer, which may not be on top.
+fn id_under(pointer: PointerEvent, across: Axis, up: Axis) -> Int? {
+  if pointer.target_is_self { return none }
+  nearest = session.candidates.min_by(model => {
+    x = x_of(across, model) * pointer.width / 100.0
+    y = y_of(up, model) * pointer.height / 100.0
+    (x - pointer.x).hypot(y - pointer.y)
+  })
+
+  nearest?.id
+}
+
 view Plot(across: Axis, up: Axis, edit picked_id: Int?) {
+  var aimed_id: Int? = none
+
   <div class="plot">
-    <svg role="img" aria-label="Every model's {up.feature.name} against its {across.feature.name}">
+    // A finger's tap has no move before it, so a press takes aim too.
+    <svg
+      role="img"
+      aria-label="Every model's {up.feature.name} against its {across.feature.name}"
+      on.pointermove={@aimed_id = id_under(event, across, up)}
+      on.pointerdown={@aimed_id = id_under(event, across, up)}
+    >
       <Grid across={across} up={up}/>
       for model in catalog.models if not session.here.allows(model) {
         <circle class="ruled-out" cx="{x_of(across, model)}%" cy="{y_of(up, model)}%" r="2.5"/>
@@ -76,12 +96,13 @@ view Plot(across: Axis, up: Axis, edit picked_id: Int?) {
         <circle
           role="presentation"
           class="candidate"
+          class.aimed={model.id == @aimed_id}
           class.picked={model.id == @picked_id}
           id="dot-{model.id}"
           cx="{x_of(across, model)}%"
           cy="{y_of(up, model)}%"
           r="4.5"
-          on.click={@picked_id = model.id}
+          on.click={@picked_id = @aimed_id else model.id}
         />
       }
       <Route across={across} up={up}/>
