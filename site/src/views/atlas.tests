@@ -125,3 +125,12 @@ test "a press on any dot picks the nearest, whatever the axes, the screen and th
     tab.type("Up", features[1].name)
   }
 }
+
+test "a dot that two models share names them both" {
+  tab = open_tab("/")
+
+  // Each costs $999 and weighs 1.8 kg.
+  press_at(tab, middles(tab, "#dot-9")[0])
+  expect tab.has_text(css("aside"), "Marlow Envoy 16")
+  expect tab.count(css("aside option", text: "Tuppence Plus 16")) == 1
+}
