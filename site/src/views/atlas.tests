@@ -1,5 +1,6 @@
 import random
 import test_tabs { BrowserTab, css, open_tab, wait }
+import ../plain { score }
 import ../reading { click_each, shown_model }
 
 with test_tabs
@@ -133,4 +134,30 @@ test "a dot that two models share names them both" {
   press_at(tab, middles(tab, "#dot-9")[0])
   expect tab.has_text(css("aside"), "Marlow Envoy 16")
   expect tab.count(css("aside option", text: "Tuppence Plus 16")) == 1
+}
+
+test "a dot offers just the candidates that are at its place, on every pair of axes" {
+  set_time_limit(120s)
+  across = Feature.all[each(0..7)]
+  var rng = random.new(Int(across))
+  first = catalog.most_typical
+  candidates = catalog.models.filter(model => model != first and model.dollars <= first.dollars)
+  tab = open_tab("/")
+  tab.click("Hold price")
+  tab.type("Across", across.name)
+  for up in Feature.all {
+    tab.type("Up", up.name)
+    pressed = candidates[rng.below(candidates.size)]
+    there = candidates.filter(
+      model => [across, up].all(feature => score(model, feature) == score(pressed, feature))
+    )
+    tab.fire_event(css("#dot-{pressed.id}"), "click")
+    wanted = there[rng.below(there.size)]
+    expect tab.count(css("aside option")) == if there.size == 1 { 0 } else { there.size }
+    if there.size > 1 { tab.type("{there.size} laptops share this dot", wanted.name) }
+    expect tab.texts(css("aside h3")) == [wanted.name]
+    tab.click("Go to this one")
+    expect shown_model(tab) == wanted.name
+    tab.click("Back")
+  }
 }
