@@ -13,7 +13,7 @@ A catalog of three hundred made-up laptops, which you browse by saying what's wr
 - **Hold** a feature that you like, and it won't get worse.
 - **Make a trade.** Up to four cards show tradeoffs that are common among the remaining models, such as lighter with a smaller screen.
 - **Step back** to any stop on the trail, or compare the stops side by side.
-- **See what's left** on a map or in a list, and go straight to any of those models.
+- **See what's left** on a map or in a list, and go straight to any of those models. Where several share a dot, pressing it lets you choose among them.
 
 The address holds the trail, so you can reload it or send it to a friend. The keys 1 to 7 ask, H and then a number holds, and B and F step back and forward.
 

@@ -32,6 +32,7 @@ svg:hover .aimed, .picked { fill-opacity: 1; stroke: var(--foreground) }
 .route text { fill: var(--sheet); font-size: 10px; font-weight: 700; text-anchor: middle }
 
 aside { display: grid; gap: 0.5rem; align-content: center; padding: 1rem; border-radius: var(--radius); background: var(--paper); --thumbnail-width: 13rem }
+aside select { width: 100% }
 h3 { margin: 0 }
 
 @media (max-width: 50rem) {

@@ -36,6 +36,7 @@ pub view Atlas() {
     </div>
     <aside aria-label="The model that you picked">
       if @picked is some(model) {
+        <SharedDot picked={model} across={@across} up={@up} on.pick={@picked_id = value}/>
         <Thumbnail model={model}/>
         <h3>{model.name}</h3>
         <Changes from={session.current} to={model}/>
@@ -57,6 +58,24 @@ view AxisChoice(label: Str, edit feature: Feature) {
       <option value={choice.name}>{words.title(choice)}</option>
     }
   </select>
+}
+
+// Models with the same two figures lie exactly on each other, and zooming won't part them.
+view SharedDot(picked: Laptop, across: Feature, up: Feature, on.pick: Int) {
+  live sharers = session.candidates.filter(
+    model => model.amount(across) == picked.amount(across) and model.amount(up) == picked.amount(up)
+  )
+
+  if @sharers.size > 1 {
+    <label>
+      "{@sharers.size} laptops share this dot"
+      <select value={picked.id} on.change={on.pick(value)}>
+        for model in @sharers {
+          <option value={model.id}>{model.name}</option>
+        }
+      </select>
+    </label>
+  }
 }
 
 // Positions are percentages, so that the dots and the text keep their size on any screen.
