@@ -1,4 +1,5 @@
-import test_tabs { open_tab, wait }
+import random
+import test_tabs { css, open_tab, role, wait }
 import ./reading { click_each }
 
 with test_tabs
@@ -24,4 +25,35 @@ test "the stops ahead that a change of hold dropped can be got back" {
   expect tab.address() == "/?trail=43.hold-price"
   tab.click("Undo")
   expect tab.address() == "/?trail=43.weight.price.speed.at-0"
+}
+
+type Deed = ask | hold | back | start_over | undo
+
+// A request is left out, since it's how a person chooses another way from an earlier stop.
+test "whatever else takes away stops or holds offers an Undo that brings them all back" {
+  set_time_limit(120s)
+  var rng = random.new(each(0..8)), lost = List<Text>()
+  tab = open_tab("/?trail={rng.below(300)}")
+  for _ in 0..25 {
+    deed = Deed.all[rng.below(Deed.all.size)]
+    (address, stops) = (tab.address(), tab.count(css(".stop")))
+    had_work = stops > 1 or tab.count(css(".hold[aria-pressed=true]")) > 0
+    match deed {
+      :ask => tab.press("{rng.between(1, 7)}")
+      :hold => for key in ["h", "{rng.between(1, 7)}"] { tab.press(key) }
+      :back => tab.press("b")
+      :start_over => click_each(tab, ["Start over", ["Gaming laptop", "Surprise me"][rng.below(2)]])
+      :undo => {
+        latest = lost.pop() else continue
+        for key in ["f8", "enter"] { tab.press(key) }
+        wait(500ms)
+        expect tab.address() == latest
+      }
+    }
+
+    is_replaced = deed is :start_over | :undo
+    is_cut = deed != :ask and tab.count(css(".stop")) < stops
+    if had_work and (is_replaced or is_cut) { lost.push(address) }
+    expect tab.count(role(:button, "Undo")) == lost.size
+  }
 }
