@@ -21,7 +21,8 @@ The address holds the trail, so you can reload it or send it to a friend. The ke
 
 - The *candidates*, or models "still in the running", are those that you haven't passed through and that are no worse on anything held. Requests go only to candidates, since otherwise Lighter and Cheaper could bounce between the same two models. When there's none, the button says whether that's down to the catalog, your holds or your trail.
 - A hold applies to every step. If a held price drops from $1,049 to $849, the limit is then $849.
-- Stepping back restores the holds that you left that stop with, so a hold from later on doesn't prevent it. The stops ahead are kept until you ask for something or change a hold. Starting over clears both trail and holds.
+- Stepping back restores the holds that you left that stop with, so a hold from later on doesn't prevent it. The stops ahead are kept until you ask for something or change a hold.
+- Starting over clears both trail and holds. Undo is offered for ten seconds after that, and after a change of hold that drops stops. An Undo can itself be undone. None is offered for a lone model with no holds, or for the stops ahead that a request replaces.
 - A bigger screen counts as better, since the brief gives a smaller one as a drawback.
 - "Most similar" is by the weighted, squared, relative differences of the seven features. A tie goes to the model that's first in the catalog.
 - A tradeoff is one or two gains and one loss. It's common if at least two candidates make it, and at least half of those that have its gains. When they compete for a card, it goes to the one that the most candidates make beyond what chance would give.
@@ -45,7 +46,7 @@ The page's own code is proved to give `Trail.make` the whole catalog and the mov
 ## What's only tested
 
 - That each control makes the right move, and all that's drawn: the figures and their wording, the cards, the comparison, the map, the list, and the strong and weak points. Page tests read these back.
-- Start over and Undo, which replace the whole trail.
+- Start over and Undo, which replace the whole trail, and when Undo is offered.
 - That the catalog has 300 different ids and names, with believable figures. A pick goes by its id.
 - That a link reads back as the same trail, and a damaged one is refused. A link is read by making its moves again, so it can't break the rules above. Changing the catalog or the measure of similarity changes where old links lead.
 - That nothing panics. An index, a sum or a figure's range is checked at run time wherever the compiler couldn't prove it safe.

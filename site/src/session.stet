@@ -29,7 +29,12 @@ pub fn make(move: Move) {
   claim before Trail.make(_, made, _) { made == move }
   claim after Trail.make(_, _, _) returned true { update_address called }
 
-  if @trail.make(move, catalog.models) { update_address() }
+  earlier = @trail
+  if not @trail.make(move, catalog.models) { return }
+  update_address()
+  if move is :toggle_hold(_) and @trail.stops.size < earlier.stops.size {
+    offer_undo(earlier, "The stops ahead were cleared.")
+  }
 }
 
 pub fn step_by(stops: Int) { make(:step_to(@trail.position + stops)) }
@@ -41,13 +46,19 @@ pub fn make_and_show(move: Move) {
   Window.scroll_to("top")
 }
 
-pub action start_over(first: Laptop) {
+pub fn start_over(first: Laptop) { replace_trail(Trail(first), "Your trail was cleared.") }
+
+fn replace_trail(take next: Trail, notice: Str) {
+  earlier = replace(edit @trail, next)
+  update_address()
+  if earlier.stops.size > 1 or not earlier.here().held.is_empty() { offer_undo(earlier, notice) }
+}
+
+// The person may have gone on since, so undoing can be undone too.
+action offer_undo(earlier: Trail, notice: Text) {
   overlap if running
 
-  earlier = replace(edit @trail, Trail(first))
-  update_address()
-  if earlier.stops.size > 1 and await toasts.show_with_button("Your trail was cleared.", "Undo") {
-    @trail = earlier
-    update_address()
+  if await toasts.show_with_button(notice, "Undo") {
+    replace_trail(earlier, "Your other trail is back.")
   }
 }
