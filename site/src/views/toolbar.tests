@@ -58,3 +58,9 @@ test "Copy link copies the whole address" {
   expect link.starts_with("http") and link.ends_with("/?trail=43.weight")
   expect tab.is_visible("Copied a link to this trail.")
 }
+
+test "Copy link doesn't pass on a damaged link" {
+  tab = open_tab("/?trail=43.color")
+  tab.click("Copy link")
+  expect (tab.copied() else "").ends_with("/?trail=43")
+}
