@@ -64,3 +64,16 @@ test "Copy link doesn't pass on a damaged link" {
   tab.click("Copy link")
   expect (tab.copied() else "").ends_with("/?trail=43")
 }
+
+test "a friend who opens the copied link sees the same page, however it was reached" {
+  tab = open_tab(
+    each("/", "/?trail=", "/?trail=56.weight", "/?trail=7.price.", "/?from=ad&trail=7")
+  )
+  for key in each("", "b", "1", "h 2", "1 2 b").words() { tab.press(key) }
+  tab.click("Copy link")
+  (_, some(address)) = (tab.copied() else "").cut_text("page.test") else panic("it isn't a link")
+
+  // The notices go first.
+  wait(1m)
+  expect open_tab(address, browser: "friend").screen() == tab.screen()
+}
