@@ -1,4 +1,5 @@
 // The page's state, which is one trail and what follows from it.
+import browser
 import router
 import widgets/toasts
 import ./catalog
@@ -22,6 +23,12 @@ task report_damaged_link {
 }
 
 fn update_address() { router.replace("?trail={links.write(@trail)}") }
+
+// The address that the page was opened at may be a damaged one, so this writes it afresh.
+pub fn link_to_share() -> Text {
+  update_address()
+  "{window.origin}{router.url}"
+}
 
 pub fn make(move: Move) {
   // It makes just the move that it's given, and the address follows.

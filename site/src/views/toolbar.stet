@@ -1,6 +1,4 @@
-import browser
 import icons { Icon }
-import router
 import widgets/menus
 import widgets/toasts
 import ../catalog
@@ -34,7 +32,7 @@ pub view CopyLink() {
 action copy_link() {
   skip if running
 
-  if await Clipboard.write("{window.origin}{router.url}") {
+  if await Clipboard.write(session.link_to_share()) {
     toasts.show("Copied a link to this trail.", kind: :success)
   } else {
     toasts.show("This browser wouldn't copy it. The address bar has the same link.", kind: :warning)
