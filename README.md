@@ -15,7 +15,7 @@ A catalog of three hundred made-up laptops, which you browse by saying what's wr
 - **Step back** to any stop on the trail, or compare the stops side by side.
 - **See what's left** on a map or in a list, and go straight to any of those models. Where several share a dot, pressing it lets you choose among them.
 
-The address holds the trail, so you can reload it or send it to a friend. The keys 1 to 7 ask, H and then a number holds, and B and F step back and forward.
+The address holds the trail, so you can reload it or send it to a friend. The keys 1 to 7 ask, and B and F step back and forward. To hold, press H without Shift, and then the number within a second or so.
 
 ## How the brief was read
 
@@ -32,7 +32,7 @@ The address holds the trail, so you can reload it or send it to a friend. The ke
 These hold for every catalog and every trail, for calls that return. A trail can be changed only by `Trail.make`, which is what the page calls, and 1 to 4 are about that. The first three are the brief's, and are stated in [promises.stet](site/src/promises.stet).
 
 1. Asking for lighter gives a strictly lighter model whenever a candidate is lighter. Otherwise it answers that there's none, and changes nothing. The same goes for every other feature. Likewise a trade gives a model with all of its gains and its loss, and picking a model goes to that one, whenever a candidate fits.
-2. A feature is no worse at the end of any stretch of the trail along which it was held. It stays held whatever you ask for, and whichever other holds you change.
+2. A feature is no worse at the end of any stretch of the trail along which it was held. It stays held whatever you ask for, and whichever other holds you change. Stepping to another stop isn't covered, since that brings back the stop's own model and holds.
 3. Coming back to a stop gives the same model, the same holds and the same candidates in the same order. That's so whatever you did in between, unless you asked for something or changed a hold at an earlier stop, or changed one at that stop.
 4. A request or a change of hold keeps the stops behind, and drops those ahead. You can step to any stop, and that changes none of them. A new trail has one stop and no holds.
 5. The candidates are exactly the models that you haven't passed through and that are no worse on anything held, in the catalog's order.
@@ -41,14 +41,14 @@ These hold for every catalog and every trail, for calls that return. A trail can
 8. Each card has one or two gains and one loss, and its two counts are true of the candidates. At least two of them make it, and at least half of those that have its gains. There are at most four cards, with the most common first, and no two have the same gains or the same loss. A common tradeoff is left out only if there are four cards, or one has the same gains or loss. So there's a card whenever any tradeoff is common. Which ones win when they compete is only tested.
 9. "Nothing in the catalog beats it" is the reason given just when that's so, and the trail is blamed only if every better model is on it. When holds are blamed, the count is that of the better models, not yet passed through, that they rule out.
 
-The page's own code is proved to give `Trail.make` the whole catalog and the move that a control sent, and to update the address after a move that's made. That assumes Stet's experimental model of a page. The proofs stop there: none says which move a control sends, which values a view passes to the rules, or what it draws.
+The page's own code is proved to give `Trail.make` the whole catalog and the move that a control sent, and to rewrite the address after a move that's made. That assumes Stet's experimental model of a page. The proofs stop there: none says which move a control sends, that it's made on the trail that's shown, what the address then holds, which values a view passes to the rules, or what it draws.
 
 ## What's only tested
 
 - That each control makes the right move, and all that's drawn: the figures and their wording, the cards, the comparison, the map, the list, and the strong and weak points. Page tests read these back.
 - Start over and Undo, which replace the whole trail, and when Undo is offered.
 - That the catalog has 300 different ids and names, with believable figures. A pick goes by its id.
-- That a link reads back as the same trail, and a damaged one is refused. A link is read by making its moves again, so it can't break the rules above. Changing the catalog or the measure of similarity changes where old links lead.
+- That a link reads back as the same trail, and is refused if a move in it can't be read or made. A link is read by making its moves again, so it can't break the rules above. But one that's cut short may still be read, as another trail. Changing the catalog or the measure of similarity changes where old links lead.
 - That nothing panics. An index, a sum or a figure's range is checked at run time wherever the compiler couldn't prove it safe.
 
 [plain.tests](site/src/plain.tests) is a plain version of the trail and the cards, which calls none of the real code. Every kind of move is compared with it from each of the 300 models, and so are random sequences of moves, and catalogs full of ties. [walks.tests](site/src/walks.tests) presses the page's own controls, and compares what's shown with the plain version after each press.
