@@ -7,6 +7,13 @@ A catalog of three hundred made-up laptops, which you browse by saying what's wr
     stet test           # runs the tests, a few of them in Chromium
     stet release        # writes the site to site/dist
 
+## Questions for the owner
+
+1. **Should a request go back to a model on the trail?** At `?trail=56.20`, Lighter says "There is none", and adds that an earlier stop is lighter. Going there would follow the brief more literally, but Lighter and Cheaper could then bounce between two models.
+2. **Should a hold outlast Back?** At `?trail=43.weight.weight.hold-weight`, Back gives a heavier model and lets go of the hold. Two of the brief's promises conflict here, and restoring the earlier candidates wins. The page could warn first.
+3. **Should a request at an earlier stop keep the stops ahead?** It drops them with no Undo, as a browser does, so they leave the comparison too. The page could keep them as a branch, or offer Undo each time.
+4. **Should a link be checked?** `?trail=43.23` cut to `43.2` opens another laptop with no warning, and so could any old link after a change to the catalog. A checksum would catch both, but links could no longer be written by hand.
+
 ## Using it
 
 - **Ask** for cheaper, lighter, longer battery life, a bigger screen, faster, more memory or more storage. Each button shows beforehand what you'd gain and give up. A drawback is drawn solid if no match avoids it.
