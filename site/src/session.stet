@@ -31,17 +31,21 @@ pub fn link_to_share() -> Text {
 }
 
 pub fn make(move: Move) {
+  earlier = @trail
+  apply(move)
+  if move is :toggle_hold(_) and @trail.stops.size < earlier.stops.size {
+    offer_undo(earlier, "The stops ahead were cleared.")
+  }
+}
+
+// This is apart from `make` because these claims can't be proved of code that offers Undo.
+fn apply(move: Move) {
   // It makes just the move that it's given, and the address follows.
   claim Trail.make.calls.size == 1
   claim before Trail.make(_, made, _) { made == move }
   claim after Trail.make(_, _, _) returned true { update_address called }
 
-  earlier = @trail
-  if not @trail.make(move, catalog.models) { return }
-  update_address()
-  if move is :toggle_hold(_) and @trail.stops.size < earlier.stops.size {
-    offer_undo(earlier, "The stops ahead were cleared.")
-  }
+  if @trail.make(move, catalog.models) { update_address() }
 }
 
 pub fn step_by(stops: Int) { make(:step_to(@trail.position + stops)) }
