@@ -40,7 +40,15 @@ test "a long trail fits a phone, and the strip follows it" {
 
 test "pressing things at random never breaks the page" {
   set_time_limit(120s)
-  open_tab("/").run_random_steps(150)
+  tab = open_tab("/")
+  for _ in 0..150 {
+    tab.run_random_steps(1)
+
+    // If a reload leaves the page shorter, it's held at the bottom until the person does something.
+    // Their scrolling counts, but a test's doesn't, so this presses a key that does nothing else.
+    tab.key_down("shift")
+    tab.key_up("shift")
+  }
 }
 
 test "a trail through the whole catalog ends with nothing left, and steps back" {
