@@ -7,13 +7,6 @@ A catalog of three hundred made-up laptops, which you browse by saying what's wr
     stet test           # runs the tests, a few of them in Chromium
     stet release        # writes the site to site/dist
 
-## Questions for the owner
-
-1. **Should a request go back to a model on the trail?** At `?trail=56.20`, Lighter says "There is none", and adds that an earlier stop is lighter. Going there would follow the brief more literally, but Lighter and Cheaper could then bounce between two models.
-2. **Should a hold outlast Back?** At `?trail=43.weight.weight.hold-weight`, Back gives a heavier model and lets go of the hold. Two of the brief's promises conflict here, and restoring the earlier candidates wins. The page could warn first.
-3. **Should a request at an earlier stop keep the stops ahead?** It drops them with no Undo, as a browser does, so they leave the comparison too. The page could keep them as a branch, or offer Undo each time.
-4. **Should a link be checked?** `?trail=43.23` cut to `43.2` opens another laptop with no warning, and so could any old link after a change to the catalog. A checksum would catch both, but links could no longer be written by hand.
-
 ## Using it
 
 - **Ask** for cheaper, lighter, longer battery life, a bigger screen, faster, more memory or more storage. Each button shows beforehand what you'd gain and give up. A drawback is drawn solid if no match avoids it.
@@ -24,15 +17,18 @@ A catalog of three hundred made-up laptops, which you browse by saying what's wr
 
 The address holds the trail, so you can reload it or send it to a friend. The keys 1 to 7 ask, and B and F step back and forward. To hold, press H without Shift, and then the number within a second or so.
 
-## How the brief was read
+## The rules
 
-- The *candidates*, or models "still in the running", are those that you haven't passed through and that are no worse on anything held. Requests go only to candidates, since otherwise Lighter and Cheaper could bounce between the same two models. When there's none, the button says whether that's down to the catalog, your holds or your trail.
-- A hold applies to every step. If a held price drops from $1,049 to $849, the limit is then $849.
+- The *candidates*, or models "still in the running", are those that you haven't passed through and that are no worse on anything held. Requests go only to candidates, so they skip the models that you've passed through. Otherwise Lighter and Cheaper could bounce between the same two models. When there's none, the button says whether that's down to the catalog, your holds or your trail.
+- A hold tightens at each step. If a held price drops from $1,049 to $849, the limit is then $849.
 - Stepping back restores the holds that you left that stop with, so a hold from later on doesn't prevent it. The stops ahead are kept until you ask for something or change a hold.
 - Starting over clears both trail and holds. Undo is offered for ten seconds after that, and after a change of hold that drops stops. An Undo can itself be undone. None is offered for a lone model with no holds, or for the stops ahead that a request replaces.
 - A bigger screen counts as better, since the brief gives a smaller one as a drawback.
 - "Most similar" is by the weighted, squared, relative differences of the seven features. A tie goes to the model that's first in the catalog.
 - A tradeoff is one or two gains and one loss. It's common if at least two candidates make it, and at least half of those that have its gains. When they compete for a card, it goes to the one that the most candidates make beyond what chance would give.
+- A card's count names its features, as in "152 of the 166 that are faster are also pricier". A card that leads to the same model as an earlier one says so, and names the first such card.
+- The map's axes fit the candidates and all of the trail's stops, including those ahead, with round ticks that suit the range. A ruled-out model that's beyond them isn't drawn.
+- A link that opens today must always open the same trail. Links have no checksum, so they can be written by hand, but `?trail=43.23` cut to `43.2` opens another laptop with no warning. So could any old link after a change to the catalog.
 
 ## What's proved
 
