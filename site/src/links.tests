@@ -1,3 +1,5 @@
+import codec
+import sha256
 import ./catalog
 import ./presses { ModelId, Press, tour }
 
@@ -42,4 +44,26 @@ test "a trail reads back after every kind of press, from each of the 300 models"
       expect read(write(trail), catalog.models) == trail
     }
   }
+}
+
+// People have kept and sent these links. If the digest changes, some of them lead somewhere else.
+test "links with every kind of move lead where they always have, from each of the 300 models" {
+  set_time_limit(120s)
+  var opened = ""
+  for id in 0..300 {
+    for moves in [
+      "price.weight.battery.screen.speed.memory.storage.at-3",
+      "hold-price.weight.battery-for-speed.hold-screen",
+      "speed-for-price.price-weight-for-screen.23.at-1.battery",
+    ] {
+      trail = read("{id}.{moves}", catalog.models) else continue
+      for stop in trail.stops {
+        opened += "{stop.model.id} {stop.held.map(feature => "{feature.name}").join(" ")}, "
+      }
+
+      opened += "at {trail.position}\n"
+    }
+  }
+
+  expect codec.hex(sha256.sha256(opened)[..8]) == "649bbb335df2cd43"
 }
