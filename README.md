@@ -44,7 +44,7 @@ These hold for every catalog and every trail, for calls that return. A trail can
 8. Each card has one or two gains and one loss, and its two counts are true of the candidates. At least two of them make it, and at least half of those that have its gains. There are at most four cards, with the most common first, and no two have the same gains or the same loss. A common tradeoff is left out only if there are four cards, or one has the same gains or loss. So there's a card whenever any tradeoff is common. Which ones win when they compete is only tested.
 9. "Nothing in the catalog beats it" is the reason given just when that's so, and the trail is blamed only if every better model is on it. When holds are blamed, the count is that of the better models, not yet passed through, that they rule out.
 
-The page's own code is proved to give `Trail.make` the whole catalog. The function that applies a move is proved to make just that move, and to rewrite the address if it's made. That assumes Stet's experimental model of a page. The proofs stop there: none says which move reaches that function from a control, that it's made on the trail that's shown, what the address then holds, which values a view passes to the rules, or what it draws.
+The controls call `session.make`, which is proved to make just the move that it's sent, once, on the page's trail and with the whole catalog, and to rewrite the address if it's made. Some call it through `step_by` or `make_and_show`, which are proved to pass on just their move, and none can go around it. That assumes Stet's experimental model of a page. The proofs stop there: none says which move a control sends, what the address then holds, which values a view passes to the rules, or what it draws.
 
 ## What's only tested
 

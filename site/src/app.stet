@@ -1,6 +1,7 @@
 import widgets/shortcuts
 import widgets/toasts
 import ./catalog
+import ./links
 import ./session
 import ./trail { Trail }
 import ./views/comparison { Comparison }
@@ -14,6 +15,9 @@ import ./views/wishes { Wishes }
 
 // Whichever control makes a move, it's made with the whole catalog.
 claim before Trail.make(_, _, models) { models == catalog.models }
+
+// No control goes around `session.make`, and so around its claims.
+claim never uses Trail.make except [session.make, links.read]
 
 view Page() {
   var listener = shortcuts.Listener()

@@ -7,7 +7,10 @@ import ./laptop { Laptop }
 import ./links
 import ./trail { Move, Trail }
 
+data Undo { earlier: Trail, notice: Text }
+
 pub var trail = linked_trail() else Trail(catalog.most_typical)
+var undos_to_show = List<Undo>()
 
 pub live here = @trail.here()
 pub live current = @here.model
@@ -22,7 +25,11 @@ task report_damaged_link {
   }
 }
 
-fn update_address() { router.replace("?trail={links.write(@trail)}") }
+fn update_address() {
+  claim router.replace called
+
+  router.replace("?trail={links.write(@trail)}")
+}
 
 // The address that the page was opened at may be a damaged one, so this writes it afresh.
 pub fn link_to_share() -> Text {
@@ -31,27 +38,33 @@ pub fn link_to_share() -> Text {
 }
 
 pub fn make(move: Move) {
+  // It makes just the move that it's given, on the trail that's shown, and the address follows.
+  claim Trail.make.calls.size == 1
+  claim before Trail.make(moved, made, _) { moved == old @trail and made == move }
+  claim after Trail.make(_, _, _) returned true { update_address called }
+
   earlier = @trail
-  apply(move)
+  if not @trail.make(move, catalog.models) { return }
+  update_address()
   if move is :toggle_hold(_) and @trail.stops.size < earlier.stops.size {
     offer_undo(earlier, "The stops ahead were cleared.")
   }
 }
 
-// This is apart from `make` because these claims can't be proved of code that offers Undo.
-fn apply(move: Move) {
-  // It makes just the move that it's given, and the address follows.
-  claim Trail.make.calls.size == 1
-  claim before Trail.make(_, made, _) { made == move }
-  claim after Trail.make(_, _, _) returned true { update_address called }
+pub fn step_by(stops: Int) {
+  claim make.calls.size == 1
+  claim before make(made) {
+    made is :step_to(position) and position == old @trail.position + stops
+  }
 
-  if @trail.make(move, catalog.models) { update_address() }
+  make(:step_to(@trail.position + stops))
 }
-
-pub fn step_by(stops: Int) { make(:step_to(@trail.position + stops)) }
 
 // This is for controls that are far enough down the page for the model to be out of sight.
 pub fn make_and_show(move: Move) {
+  claim make.calls.size == 1
+  claim before make(made) { made == move }
+
   make(move)
   Window.focus("current")
   Window.scroll_to("top")
@@ -65,11 +78,22 @@ fn replace_trail(take next: Trail, notice: Str) {
   if earlier.stops.size > 1 or not earlier.here().held.is_empty() { offer_undo(earlier, notice) }
 }
 
+// A task shows the offer. If `make` started `show_undo` itself, other moves could be made while
+// that waits, and the prover would refuse to say which calls were its own.
+fn offer_undo(earlier: Trail, notice: Str) { @undos_to_show.push(Undo { earlier, notice }) }
+
+task show_undos {
+  loop {
+    await until not @undos_to_show.is_empty()
+    show_undo(@undos_to_show.remove(0))
+  }
+}
+
 // The person may have gone on since, so undoing can be undone too.
-action offer_undo(earlier: Trail, notice: Text) {
+action show_undo(undo: Undo) {
   overlap if running
 
-  if await toasts.show_with_button(notice, "Undo") {
-    replace_trail(earlier, "Your other trail is back.")
+  if await toasts.show_with_button(undo.notice, "Undo") {
+    replace_trail(undo.earlier, "Your other trail is back.")
   }
 }

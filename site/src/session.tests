@@ -1,6 +1,6 @@
 import random
 import test_tabs { css, open_tab, role, wait }
-import ./reading { click_each }
+import ./reading { click_each, shown_model }
 
 with test_tabs
 
@@ -25,6 +25,17 @@ test "the stops ahead that a change of hold dropped can be got back" {
   expect tab.address() == "/?trail=43.hold-price"
   tab.click("Undo")
   expect tab.address() == "/?trail=43.weight.price.speed.at-0"
+}
+
+test "a hold can be changed on a trail of a hundred stops" {
+  set_time_limit(120s)
+  address = "/?trail={List.filled_by(100, id => "{id}").join(".")}"
+  tab = open_tab(address)
+  tab.click("Hold price")
+  expect shown_model(tab) == "Quill Docket 13 Mk 2"
+  expect tab.attribute("Hold price", "aria-pressed") == "true"
+  expect tab.texts(css("#remaining")) == ["140"]
+  expect tab.address() == "{address}.hold-price"
 }
 
 type Deed = ask | hold | back | start_over | undo
