@@ -1,6 +1,6 @@
 import random
 import test_tabs { css, open_tab, role, wait }
-import ./reading { click_each, shown_model }
+import ./reading { click_each, first_model, shown_model }
 
 with test_tabs
 
@@ -25,6 +25,24 @@ test "the stops ahead that a change of hold dropped can be got back" {
   expect tab.address() == "/?trail=43.hold-price"
   tab.click("Undo")
   expect tab.address() == "/?trail=43.weight.price.speed.at-0"
+}
+
+test "the stops ahead that a request dropped can be got back" {
+  tab = open_tab("/?trail=43.weight.price.speed.at-0")
+  tab.click("Longer battery life")
+  expect shown_model(tab) == "Marlow Porch 14 Mk 4" and tab.count(css(".stop")) == 2
+  tab.click("Undo")
+  expect tab.address() == "/?trail=43.weight.price.speed.at-0"
+  expect shown_model(tab) == first_model and tab.count(css(".stop")) == 4
+  expect tab.texts(css("#remaining")) == ["299"]
+}
+
+test "a request that drops nothing offers no Undo" {
+  // Nothing is lighter, nothing is ahead, or the one stop ahead is made again.
+  tab = open_tab(each("/?trail=56.20.at-0", "/", "/?trail=43.weight.at-0"))
+  if each(true, false) { tab.press("2") } else { tab.click("Lighter") }
+  expect tab.count(css(".stop")) == 2
+  expect not tab.is_visible("Undo")
 }
 
 test "a hold can be changed on a trail of a hundred stops" {
