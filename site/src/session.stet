@@ -43,6 +43,22 @@ pub fn make(move: Move) {
   claim before Trail.make(moved, made, _) { moved == old @trail and made == move }
   claim after Trail.make(_, _, _) returned true { update_address called }
 
+  // Undo is offered just when a stop ahead isn't left as it was, and it has the whole earlier
+  // trail.
+  claim after Trail.make(moved, _, _) returned _ {
+    (offer_undo called) == any i in old @trail.position + 1..old @trail.stops.size {
+      moved.stops.get(i) != (old @trail).stops[i]
+    }
+  }
+
+  claim before offer_undo(kept, _) { kept == old @trail }
+
+  // The harm: a model goes from the trail with no way back.
+  claim after Trail.make(moved, _, _) returned _ {
+    offer_undo called
+      or every i, stop in old @trail.stops { moved.stops.get(i)?.model == stop.model }
+  }
+
   earlier = @trail
   if not @trail.make(move, catalog.models) { return }
   update_address()

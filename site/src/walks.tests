@@ -235,11 +235,20 @@ fn read_address(tab: BrowserTab, trail: PlainTrail) {
     == trail.stops().map(stop => (stop.model.id, stop.holds()))
 }
 
+// No time passes in a walk, so an Undo stays until it's pressed or the page is reloaded.
+fn undos(tab: BrowserTab) -> Int { tab.count(role(:button, "Undo")) }
+
 fn walk(start: ModelId, controls: [Control]) {
   tab = open_tab("/?trail={start}")
   var trail = PlainTrail(catalog.models[start], catalog.models)
   for control in controls {
-    if use(tab, trail, control) is some(move) { _ = trail.make(move) }
+    (earlier, earlier_undos) = (copy trail, undos(tab))
+    if use(tab, trail, control) is some(move) {
+      _ = trail.make(move)
+      is_cut = earlier.ahead.any(stop => not trail.stops().has(stop))
+      expect undos(tab) == earlier_undos + if is_cut { 1 } else { 0 }
+    }
+
     read_stage(tab, trail)
     for feature in Feature.all { read_wish(tab, trail.now, feature) }
     read_cards(tab, trail.now)
@@ -262,6 +271,29 @@ test "the page agrees with the plain trail after each kind of control" {
 }
 
 test "a dot that lies under another leads to its own model" { walk(24, [:dot(9)]) }
+
+test "each control that drops stops offers an Undo that brings back the very same page" {
+  set_time_limit(120s)
+  control: Control = each(
+    :wish(:weight),
+    :wish_key(:battery),
+    :card(0),
+    :dot(9),
+    :row(1),
+    :hold(:price),
+    :hold_key(:speed),
+  )
+
+  // With one stop ahead, a request leaves the trail as long as it was.
+  address = each("/?trail=43.weight.price.speed.at-0", "/?trail=43.weight.hold-speed.at-0")
+  tab = open_tab(address)
+  before = tab.texts(css("#stops, #remaining, .counter, .deals, .comparison"))
+  _ = use(tab, PlainTrail(catalog.models[43], catalog.models), control)
+  expect tab.address() != address
+  tab.click("Undo")
+  expect tab.address() == address
+  expect tab.texts(css("#stops, #remaining, .counter, .deals, .comparison")) == before
+}
 
 fn random_control(edit rng: Rng) -> Control {
   (feature, n) = (Feature.all[rng.below(Feature.all.size)], rng.below(300))
