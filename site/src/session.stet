@@ -60,11 +60,10 @@ pub fn make(move: Move) {
   }
 
   earlier = @trail
-  if not @trail.make(move, catalog.models) { return }
+  edit later = @trail
+  if not later.make(move, catalog.models) { return }
+  if not later.keeps_stops_ahead(earlier) { offer_undo(earlier, "The stops ahead were cleared.") }
   update_address()
-  if move is :toggle_hold(_) and @trail.stops.size < earlier.stops.size {
-    offer_undo(earlier, "The stops ahead were cleared.")
-  }
 }
 
 pub fn step_by(stops: Int) {

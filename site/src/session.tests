@@ -58,8 +58,7 @@ test "a hold can be changed on a trail of a hundred stops" {
 
 type Deed = ask | hold | back | start_over | undo
 
-// A request is left out, since it's how a person chooses another way from an earlier stop.
-test "whatever else takes away stops or holds offers an Undo that brings them all back" {
+test "whatever takes away stops or holds offers an Undo that brings them all back" {
   set_time_limit(120s)
   var rng = random.new(each(0..8)), lost = List<Text>()
   tab = open_tab("/?trail={rng.below(300)}")
@@ -81,7 +80,10 @@ test "whatever else takes away stops or holds offers an Undo that brings them al
     }
 
     is_replaced = deed is :start_over | :undo
-    is_cut = deed != :ask and tab.count(css(".stop")) < stops
+
+    // A request that keeps every stop leaves their part of the address as it was.
+    is_cut = tab.count(css(".stop")) < stops
+      or (deed == :ask and not "{tab.address()}.".starts_with("{address.cut_text(".at-").0}."))
     if had_work and (is_replaced or is_cut) { lost.push(address) }
     expect tab.count(role(:button, "Undo")) == lost.size
   }

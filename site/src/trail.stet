@@ -48,6 +48,13 @@ pub fn Trail.has_visited(self, model: Laptop) -> Bool {
   @walked().any(stop => stop.model == model)
 }
 
+// Whether the stops that were ahead on an earlier trail are still here, just as they were. Counting
+// them won't do, since a request puts a new stop in place of the first.
+pub fn Trail.keeps_stops_ahead(self, earlier: Trail) -> Bool {
+  (next, end) = (earlier.position + 1, earlier.stops.size)
+  end <= @stops.size and @stops[next..end] == earlier.stops[next..]
+}
+
 // The models that are still in the running.
 pub fn Trail.candidates(self, catalog: [Laptop]) -> List<Laptop> {
   claim every model: Laptop {
