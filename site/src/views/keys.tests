@@ -1,4 +1,5 @@
-import test_tabs { css, open_tab }
+import test_tabs { css, open_tab, wait }
+import ../reading { first_model, shown_model }
 
 with test_tabs
 
@@ -34,4 +35,22 @@ test "a letter that finds an option in a select isn't a shortcut" {
   tab = open_tab("/?trail=43.weight")
   tab.press_in("Up", "b")
   expect tab.address() == "/?trail=43.weight"
+}
+
+test "H waits for its number for as long as it takes, with or without Shift" {
+  tab = open_tab("/")
+  tab.press(each("shift+h", "h"))
+  wait(each(0s, 1m))
+  was_waiting = tab.is_visible(css(".waiting"))
+  tab.press("1")
+  expect tab.address() == "/?trail=43.hold-price"
+  expect shown_model(tab) == first_model and tab.texts(css("#remaining")) == ["103"]
+  expect was_waiting and not tab.is_visible(css(".waiting"))
+}
+
+test "after H and Escape, a number asks again" {
+  tab = open_tab("/")
+  for key in ["h", "escape", "1"] { tab.press(key) }
+  expect shown_model(tab) == "Halden Loaf 14 Mk 6"
+  expect tab.address() == "/?trail=43.price"
 }
