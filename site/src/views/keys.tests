@@ -1,5 +1,8 @@
+import random
 import test_tabs { css, open_tab, wait }
-import ../reading { first_model, shown_model }
+import ../catalog
+import ../plain { PlainTrail }
+import ../reading { click_each, first_model, shown_model }
 
 with test_tabs
 
@@ -53,4 +56,76 @@ test "after H and Escape, a number asks again" {
   for key in ["h", "escape", "1"] { tab.press(key) }
   expect shown_model(tab) == "Halden Loaf 14 Mk 6"
   expect tab.address() == "/?trail=43.price"
+}
+
+type Deed = h | shift_h | number | escape | other_key | pause | back | forward | wish | hold
+
+test "a number holds just while the page shows that it's waiting, whatever came between" {
+  set_time_limit(120s)
+  var rng = random.new(each(0..4)), is_due = false
+  var trail = PlainTrail(catalog.most_typical, catalog.models)
+  tab = open_tab("/")
+  for _ in 0..40 {
+    feature = Feature.all[rng.below(Feature.all.size)]
+    deed = Deed.all[rng.below(Deed.all.size)]
+    match deed {
+      :h => tab.press("h")
+      :shift_h => tab.press("shift+h")
+      :number => tab.press("{Int(feature) + 1}")
+      :escape => tab.press("escape")
+      :other_key => tab.press(["x", "8", "0"][rng.below(3)])
+      :pause => wait(1h)
+      :back => tab.press("b")
+      :forward => tab.press("f")
+      :wish => tab.click(words.wish(feature))
+      :hold => tab.click("Hold {feature.name}")
+    }
+
+    move: Move? = match deed {
+      :number if is_due => :toggle_hold(feature)
+      :number | :wish => :ask(:better(feature))
+      :hold => :toggle_hold(feature)
+      :back => :step_to(trail.behind.size - 1)
+      :forward => :step_to(trail.behind.size + 1)
+      else => none
+    }
+
+    if deed is :h | :shift_h { is_due = true }
+    if deed == :escape or (move is some(made) and trail.make(made)) { is_due = false }
+    expect tab.is_visible(css(".waiting")) == is_due
+    expect shown_model(tab) == trail.now.model.name
+    expect tab.texts(css(".feature:has([aria-pressed=true]) .figure small"))
+      == trail.now.holds().map(held => "{words.title(held)}")
+  }
+}
+
+test "starting over ends the wait, and so does Undo" {
+  tab = open_tab("/?trail=43.weight")
+  tab.press("h")
+  click_each(tab, ["Start over", "Gaming laptop"])
+  expect not tab.is_visible(css(".waiting"))
+  tab.press("h")
+  expect tab.is_visible(css(".waiting"))
+  tab.click("Undo")
+  expect not tab.is_visible(css(".waiting"))
+}
+
+test "Escape ends the wait even from a dialog, a menu or the search box" {
+  tab = open_tab("/")
+  tab.press("h")
+  click_each(tab, ["List", each("Keys", "Start over", css("input[type=search]"))])
+  expect tab.count(css(".waiting")) == 1
+  tab.press("escape")
+  expect tab.count(css(".waiting")) == 0
+}
+
+test "the wait shows wherever the page is scrolled to" {
+  width = each(1280, 360)
+  tab = open_tab("/")
+  tab.resize(width, 700)
+  tab.click(each("Hold price", "List"))
+  tab.press("h")
+  box = tab.bounding_box(css(".waiting"))
+  expect box.y >= 0.0 and box.y + box.height <= 700.0
+  expect box.x >= 0.0 and box.x + box.width <= F64(width)
 }
