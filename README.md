@@ -15,7 +15,7 @@ A catalog of three hundred made-up laptops, which you browse by saying what's wr
 - **Step back** to any stop on the trail, or compare the stops side by side.
 - **See what's left** on a map or in a list, and go straight to any of those models. Where several share a dot, pressing it lets you choose among them.
 
-The address holds the trail, so you can reload it or send it to a friend. The keys 1 to 7 ask, and B and F step back and forward. To hold, press H without Shift, and then the number within a second or so.
+The address holds the trail, so you can reload it or send it to a friend. The keys 1 to 7 ask, and B and F step back and forward. To hold, press H, with or without Shift, and then the number. The page shows that it's waiting, for as long as you like. Escape ends the wait, and so does any change to the trail or your place on it.
 
 ## The rules
 

@@ -1,4 +1,3 @@
-import widgets/shortcuts
 import widgets/toasts
 import ./catalog
 import ./links
@@ -7,7 +6,7 @@ import ./trail { Trail }
 import ./views/comparison { Comparison }
 import ./views/deals { Deals }
 import ./views/footsteps { Footsteps }
-import ./views/keys { KeysHelp }
+import ./views/keys { HoldPrompt, KeysHelp }
 import ./views/remaining { Remaining }
 import ./views/stage { Stage }
 import ./views/toolbar { CopyLink, StartOver }
@@ -20,12 +19,7 @@ claim before Trail.make(_, _, models) { models == catalog.models }
 claim never uses Trail.make except [session.make, links.read]
 
 view Page() {
-  var listener = shortcuts.Listener()
-
-  <main
-    id="top"
-    on.keydown={if @listener.press(event, keys.commands) is some(move) { session.make(move) }}
-  >
+  <main id="top" on.keydown={keys.press(event)}>
     <header>
       <hgroup>
         <h1>"Like this, but " <em>"lighter"</em></h1>
@@ -41,6 +35,7 @@ view Page() {
     <Deals/>
     <Comparison/>
     <Remaining/>
+    <HoldPrompt/>
     <toasts.ToastList/>
   </main>
 }

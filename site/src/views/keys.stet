@@ -7,25 +7,79 @@ import ../session
 import ../trail { Move }
 import ../words
 
-pub live commands = commands_at(session.trail.position)
+type Shortcut = move(Move) | step_by(stops: Int) | wait_for_number
 
-fn commands_at(position: Int) -> List<Command<Move>> {
-  var listed = List<Command<Move>>()
-  for i, feature in Feature.all {
-    listed.push(Command { id: :ask(:better(feature)), label: words.wish(feature), keys: "{i + 1}" })
+// Whether H has been pressed, so that the next number holds. The listener can follow "h 1" itself,
+// but it soon gives up, and doesn't say when it's waiting.
+var is_waiting = false
+var listener = shortcuts.Listener()
+
+const asks = Feature.all.map(feature => Command {
+  id: Shortcut.move(:ask(:better(feature))),
+  label: words.wish(feature),
+  keys: "{number(feature)}",
+})
+
+const steps: List<Command<Shortcut>> = [
+  Command { id: :step_by(-1), label: "Back", keys: "b" },
+  Command { id: :step_by(1), label: "Forward", keys: "f" },
+]
+
+const waits: List<Command<Shortcut>> = [
+  Command { id: :wait_for_number, label: "Hold", keys: "h" },
+  Command { id: :wait_for_number, label: "Hold", keys: "shift+h" },
+]
+
+const listed = asks + holds(prefix: "h ") + steps
+
+fn holds(prefix: Str = "") -> List<Command<Shortcut>> {
+  Feature.all.map(feature => Command {
+    id: Shortcut.move(:toggle_hold(feature)),
+    label: "Hold {feature.name}",
+    keys: "{prefix}{number(feature)}",
+  })
+}
+
+fn number(feature: Feature) -> Int { Int(feature) + 1 }
+
+pub fn press(key: KeyEvent) {
+  numbers = if @is_waiting { holds() } else { asks }
+  shortcut = @listener.press(key, numbers + waits + steps) else return
+  match shortcut {
+    :move(move) => session.make(move)
+    :step_by(stops) => session.step_by(stops)
+    :wait_for_number => @is_waiting = true
   }
+}
 
-  for i, feature in Feature.all {
-    listed.push(Command {
-      id: :toggle_hold(feature),
-      label: "Hold {feature.name}",
-      keys: "h {i + 1}",
-    })
-  }
+task end_wait_on_any_change {
+  restart on session.trail
 
-  listed.push(Command { id: :step_to(position - 1), label: "Back", keys: "b" })
-  listed.push(Command { id: :step_to(position + 1), label: "Forward", keys: "f" })
-  listed
+  @is_waiting = false
+}
+
+// A dialog or a menu would keep Escape from the listener.
+task end_wait_on_escape {
+  run while @is_waiting
+
+  await Window.wait_for_key("Escape")
+  @is_waiting = false
+}
+
+pub view HoldPrompt() {
+  <div class="prompt" role="status">
+    if @is_waiting {
+      <div class="waiting">
+        <b>"Waiting for a number to hold or let go"</b>
+        <ul>
+          for feature in Feature.all {
+            <li><shortcuts.KeyCaps keys="{number(feature)}"/>" {words.title(feature)}"</li>
+          }
+          <li><shortcuts.KeyCaps keys="escape"/>" Cancel"</li>
+        </ul>
+      </div>
+    }
+  </div>
 }
 
 pub view KeysHelp() {
@@ -38,7 +92,7 @@ pub view KeysHelp() {
     <dialog.Dialog aria-label="Keyboard shortcuts" on.close={@is_open = false}>
       <div class="stack">
         <h2>"Keyboard shortcuts"</h2>
-        <shortcuts.Sheet commands={@commands}/>
+        <shortcuts.Sheet commands={listed}/>
         <button on.click={@is_open = false}>"Close"</button>
       </div>
     </dialog.Dialog>
