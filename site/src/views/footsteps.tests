@@ -1,5 +1,5 @@
 import test_tabs { css, open_tab }
-import ../reading { click_each, first_model, shown_model }
+import ../reading { click_each, first_model, notices, shown_model }
 
 with test_tabs
 
@@ -34,4 +34,16 @@ test "Forward undoes Back, until something new is asked for" {
   click_each(tab, ["Back", "Faster"])
   expect tab.texts(css(".stop small")) == ["1. Start", "2. Faster"]
   expect tab.is_disabled("Forward")
+}
+
+test "Back says that it has let go of a hold, and Forward brings it back with no new notice" {
+  notice = "Stop 2: weight isn't held at this stop."
+  tab = open_tab("/?trail=43.weight.weight.hold-weight")
+  tab.click("Back")
+  expect shown_model(tab) == "Halden Loaf 14 Mk 7" and tab.texts(css("#remaining")) == ["298"]
+  expect tab.count(css(".hold[aria-pressed=true]")) == 0
+  expect notices(tab) == [notice]
+  tab.click("Forward")
+  expect tab.attribute("Hold weight", "aria-pressed") == "true"
+  expect notices(tab) == [notice]
 }
