@@ -59,6 +59,13 @@ pub fn make(move: Move) {
       or every i, stop in old @trail.stops { moved.stops.get(i)?.model == stop.model }
   }
 
+  // A hold goes only if the person lets it go, or is told.
+  claim after Trail.make(moved, _, _) returned _ {
+    (toasts.show called) == any feature in (old @trail).here().held {
+      not moved.here().held.has(feature) and move != :toggle_hold(feature)
+    }
+  }
+
   earlier = @trail
   edit later = @trail
   if not later.make(move, catalog.models) { return }

@@ -1,14 +1,14 @@
 // Makes the same presses on the page and on the plain trail, and reads the page back after each.
 // The wording comes from words.stet, which has its own tests.
 import random { Rng }
-import test_tabs { BrowserTab, css, open_tab, role }
+import test_tabs { BrowserTab, css, open_tab, role, wait }
 import ./catalog
 import ./dead_ends { DeadEnd }
 import ./laptop { Feature, Laptop }
 import ./links
 import ./plain { PlainTrail, Snapshot }
 import ./presses { ModelId }
-import ./reading { click_each, shown_model }
+import ./reading { click_each, notices, shown_model }
 import ./requests { Request }
 import ./trail { Move }
 import ./words
@@ -293,6 +293,29 @@ test "each control that drops stops offers an Undo that brings back the very sam
   tab.click("Undo")
   expect tab.address() == address
   expect tab.texts(css("#stops, #remaining, .counter, .deals, .comparison")) == before
+}
+
+test "however a step is made, a notice names just the holds that it lets go" {
+  set_time_limit(120s)
+  var rng = random.new(each(0..3)), trail = PlainTrail(catalog.most_typical, catalog.models)
+  tab = open_tab("/")
+  for turn in 0..15 {
+    feature = Feature.all[rng.below(Feature.all.size)]
+    control: Control = if turn % 3 == 0 { :wish(feature) } else { :hold(feature) }
+    if use(tab, trail, control) is some(move) { _ = trail.make(move) }
+    expect notices(tab).is_empty()
+  }
+
+  for _ in 0..15 {
+    (held, n) = (trail.now.holds(), rng.below(300))
+    steps: List<Control> = [:back, :back_key, :forward, :forward_key, :stop(n), :heading(n)]
+    if use(tab, trail, steps[rng.below(steps.size)]) is some(move) { _ = trail.make(move) }
+    released = held.filter(feature => not trail.now.held.has(feature))
+    shown = notices(tab)
+    expect shown.size == min(released.size, 1)
+    expect Feature.all.filter(feature => shown.join("").contains(feature.name)) == released
+    wait(1m)
+  }
 }
 
 fn random_control(edit rng: Rng) -> Control {
