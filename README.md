@@ -21,7 +21,7 @@ The address holds the trail, so you can reload it or send it to a friend. The ke
 
 - The *candidates*, or models "still in the running", are those that you haven't passed through and that are no worse on anything held. Requests go only to candidates, so they skip the models that you've passed through. Otherwise Lighter and Cheaper could bounce between the same two models. When there's none, the button says whether that's down to the catalog, your holds or your trail.
 - A hold tightens at each step. If a held price drops from $1,049 to $849, the limit is then $849.
-- Stepping back restores the holds that you left that stop with, so a hold from later on doesn't prevent it. The stops ahead are kept until you ask for something or change a hold.
+- Stepping back restores the holds that you left that stop with, so a hold from later on doesn't prevent it. When a step in either direction lets go of any holds, a notice names them. The stops ahead are kept until you ask for something or change a hold.
 - Starting over clears both trail and holds. Undo is offered for ten seconds after that, and after any request or change of hold that drops stops. It brings back exactly the trail that you had, and can itself be undone. A request drops nothing if it finds no model, or makes the one stop ahead again just as it was. A lone model with no holds doesn't count as a trail to lose, so replacing one offers no Undo.
 - A bigger screen counts as better, since the brief gives a smaller one as a drawback.
 - "Most similar" is by the weighted, squared, relative differences of the seven features. A tie goes to the model that's first in the catalog.

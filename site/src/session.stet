@@ -6,6 +6,7 @@ import ./catalog
 import ./laptop { Laptop }
 import ./links
 import ./trail { Move, Trail }
+import ./words
 
 data Undo { earlier: Trail, notice: Text }
 
@@ -70,6 +71,11 @@ pub fn make(move: Move) {
   edit later = @trail
   if not later.make(move, catalog.models) { return }
   if not later.keeps_stops_ahead(earlier) { offer_undo(earlier, "The stops ahead were cleared.") }
+  released = earlier.here().held.filter(feature => not later.here().held.has(feature))
+  if move is :step_to(position) and not released.is_empty() {
+    toasts.show(words.not_held(position, released))
+  }
+
   update_address()
 }
 

@@ -104,6 +104,21 @@ pub fn arrival(position: Int, request: Request) -> Text {
   if position == 0 { "1. Start" } else { "{position + 1}. {asked(request)}" }
 }
 
+// It has the stop's number, since a notice may still be showing after the next step.
+pub fn not_held(position: Int, features: [Feature]) -> Text {
+  var names = ""
+  for i, feature in features {
+    if i > 0 {
+      names += if i == features.size - 1 { " and " } else { ", " }
+    }
+
+    names += feature.name
+  }
+
+  verb = if features.size == 1 { "isn't" } else { "aren't" }
+  "Stop {position + 1}: {names} {verb} held at this stop."
+}
+
 pub fn why_none(dead_end: DeadEnd) -> Text {
   match dead_end {
     :unbeaten => "Nothing in the catalog beats it."

@@ -44,3 +44,9 @@ test "a tradeoff reads as a phrase" {
   expect asked(:trade(Tradeoff { gains: [:price, :weight], loss: :screen }))
     == "Cheaper and lighter, but with a smaller screen"
 }
+
+test "the holds that a step lets go are listed in a sentence" {
+  expect not_held(0, [:price, :weight]) == "Stop 1: price and weight aren't held at this stop."
+  expect not_held(4, [:price, :speed, :memory])
+    == "Stop 5: price, speed and memory aren't held at this stop."
+}
