@@ -37,3 +37,20 @@ test "with no candidates, a sentence stands in for the cards" {
   expect tab.count(css(".deal")) == 0
   expect tab.is_visible("The models that are left have no tradeoff in common.")
 }
+
+test "a card's drawback isn't solid if its gains can be had without it" {
+  tab = open_tab("/")
+  expect tab.texts(css("#feature-speed .cost")) == ["Nothing to give up"]
+  expect tab.texts(css("#deal-0 .cost")).has("$50 more")
+  expect tab.texts(css(".deal .unavoidable")) == []
+}
+
+test "a card's drawback is solid if every candidate with its gains has it" {
+  tab = open_tab("/?trail=120.hold-price.weight.battery-for-speed.hold-screen")
+  titles = tab.texts(css(".deal strong"))
+  expect titles[1] == "Bigger screen, but heavier"
+  expect tab.texts(css("#deal-1 .unavoidable")) == ["384 GB less storage"]
+  expect tab.texts(css("#deal-1 .cost:not(.unavoidable)")) == ["100 g heavier", "1 h less battery"]
+  expect titles[3] == "Cheaper and bigger screen, but with less storage"
+  expect tab.count(css("#deal-3 .cost")) == 4 and tab.count(css("#deal-3 .unavoidable")) == 4
+}
