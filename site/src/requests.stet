@@ -66,10 +66,15 @@ pub fn Request.offer(self, current: Laptop, candidates: [Laptop]) -> Offer? {
     }
   }
 
+  // A cost is marked just when no candidate gives the gains without it.
   claim if result is some(offer) {
     every cost in offer.costs {
       cost.is_unavoidable == every other in candidates {
-        if @is_met(current, other) { current.beats(other, cost.feature) }
+        current.beats(other, cost.feature) or match self {
+          :better(gain) => not other.beats(current, gain)
+          :trade(tradeoff) => any gain in tradeoff.gains { not other.beats(current, gain) }
+          :model(id) => other.id != id
+        }
       }
     }
   }

@@ -117,9 +117,10 @@ fn changes(from: Snapshot, to: Laptop, features: [Feature]) -> List<Text> {
   features.map(feature => words.change(from.model, to, feature))
 }
 
-fn read_costs(tab: BrowserTab, within: Str, now: Snapshot, request: Request, answer: Laptop) {
+fn read_costs(tab: BrowserTab, within: Str, now: Snapshot, gains: [Feature], answer: Laptop) {
+  gainers = now.candidates().filter(it => gains.all(gain => now.rise(it, gain) > 0))
   costs = Feature.all.filter(feature => now.rise(answer, feature) < 0)
-  unavoidable = costs.filter(feature => now.matches(request).all(it => now.rise(it, feature) < 0))
+  unavoidable = costs.filter(feature => gainers.all(it => now.rise(it, feature) < 0))
   expect tab.texts(css("{within} .cost:not(.free)")) == changes(now, answer, costs)
   expect tab.texts(css("{within} .unavoidable")) == changes(now, answer, unavoidable)
   expect tab.is_visible(css("{within} .free")) == costs.is_empty()
@@ -135,7 +136,7 @@ fn read_wish(tab: BrowserTab, now: Snapshot, feature: Feature) {
   expect tab.is_visible(css("{row} .none")) == (answer is none)
   if answer is some(model) {
     expect tab.texts(css("{row} .gain")) == [words.change(now.model, model, feature)]
-    read_costs(tab, row, now, :better(feature), model)
+    read_costs(tab, row, now, [feature], model)
   } else {
     unseen = now.unseen.count(other => now.rise(other, feature) > 0)
     is_beaten = catalog.models.any(other => now.rise(other, feature) > 0)
@@ -160,7 +161,7 @@ fn read_cards(tab: BrowserTab, now: Snapshot) {
     expect tab.texts(css("#deal-{i} .share"))
       == ["{card.payers} of the {card.gainers} that gain this have that catch"]
     expect tab.texts(css("#deal-{i} .closest")) == ["{model.name} {gains.join(", ")}"]
-    read_costs(tab, "#deal-{i}", now, :trade(card.tradeoff), model)
+    read_costs(tab, "#deal-{i}", now, card.tradeoff.gains, model)
   }
 }
 
