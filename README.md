@@ -9,7 +9,7 @@ A catalog of three hundred made-up laptops, which you browse by saying what's wr
 
 ## Using it
 
-- **Ask** for cheaper, lighter, longer battery life, a bigger screen, faster, more memory or more storage. Each button shows beforehand what you'd gain and give up. A drawback is drawn solid if no match avoids it.
+- **Ask** for cheaper, lighter, longer battery life, a bigger screen, faster, more memory or more storage. Each button shows beforehand what you'd gain and give up. Here and on the cards, a drawback is drawn solid just when no candidate gives the gains without it.
 - **Hold** a feature that you like, and it won't get worse.
 - **Make a trade.** Up to four cards show tradeoffs that are common among the remaining models, such as lighter with a smaller screen.
 - **Step back** to any stop on the trail, or compare the stops side by side.
@@ -40,7 +40,7 @@ These hold for every catalog and every trail, for calls that return. A trail can
 4. A request or a change of hold keeps the stops behind, and drops those ahead. You can step to any stop, and that changes none of them. A new trail has one stop and no holds.
 5. The candidates are exactly the models that you haven't passed through and that are no worse on anything held, in the catalog's order.
 6. No candidate that meets a request is more similar than the one chosen, and a tie goes to the first. The measure of similarity itself is only tested.
-7. An offer names the model that its request leads to, and exactly the features that would get worse. One is marked unavoidable just when every matching candidate is worse on it.
+7. An offer names the model that its request leads to, and exactly the features that would get worse. One is marked unavoidable just when every candidate that has the request's gains is worse on it, whether or not that candidate has a trade's loss.
 8. Each card has one or two gains and one loss, and its two counts are true of the candidates. At least two of them make it, and at least half of those that have its gains. There are at most four cards, with the most common first, and no two have the same gains or the same loss. A common tradeoff is left out only if there are four cards, or one has the same gains or loss. So there's a card whenever any tradeoff is common. Which ones win when they compete is only tested.
 9. "Nothing in the catalog beats it" is the reason given just when that's so, and the trail is blamed only if every better model is on it. When holds are blamed, the count is that of the better models, not yet passed through, that they rule out.
 

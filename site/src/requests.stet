@@ -20,10 +20,15 @@ pub fn Request.is_met(self, from: Laptop, to: Laptop) -> Bool {
   claim if self is :model(id) { result == (to.id == id) }
   claim if self is :trade(tradeoff) { result == makes_trade(tradeoff, from, to) }
 
+  if self is :trade(tradeoff) and not from.beats(to, tradeoff.loss) { return false }
+  @has_gains(from, to)
+}
+
+// Whether it gives the good side of what was asked for, with or without a trade's loss.
+fn Request.has_gains(self, from: Laptop, to: Laptop) -> Bool {
   match self {
     :better(feature) => to.beats(from, feature)
-    :trade(tradeoff) =>
-      from.beats(to, tradeoff.loss) and tradeoff.gains.all(gain => to.beats(from, gain))
+    :trade(tradeoff) => tradeoff.gains.all(gain => to.beats(from, gain))
     :model(id) => to.id == id
   }
 }
@@ -53,7 +58,7 @@ pub fn Request.closest(self, current: Laptop, candidates: [Laptop]) -> Laptop? {
 // Where a request leads, and what must be given up to get there.
 pub data Offer { model: Laptop, costs: List<Cost> }
 
-// A cost is unavoidable if every candidate that meets the request has it too.
+// A cost is unavoidable if every candidate with the request's gains has it too.
 pub data Cost { key feature: Feature, is_unavoidable: Bool }
 
 pub fn Request.offer(self, current: Laptop, candidates: [Laptop]) -> Offer? {
@@ -82,7 +87,7 @@ pub fn Request.offer(self, current: Laptop, candidates: [Laptop]) -> Offer? {
   model = try @closest(current, candidates)
   costs = current.advantages(model).map(feature => {
     is_avoidable =
-      candidates.any(other => @is_met(current, other) and not current.beats(other, feature))
+      candidates.any(other => @has_gains(current, other) and not current.beats(other, feature))
     Cost { feature, is_unavoidable: not is_avoidable }
   })
 
