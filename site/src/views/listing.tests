@@ -1,4 +1,4 @@
-import test_tabs { css, open_tab, wait }
+import test_tabs { BrowserTab, css, open_tab, wait }
 import ../reading { click_each, shown_model }
 
 with test_tabs
@@ -35,4 +35,14 @@ test "each column sorts by the feature that it shows" {
       expect field.value == :int(model.amount(feature))
     }
   }
+}
+
+fn page_shown(tab: BrowserTab) -> Text { tab.texts(css("[role=tabpanel] [aria-current]")).join("") }
+
+test "a request takes the list back to its first page" {
+  tab = open_tab("/")
+  click_each(tab, ["List", "Page 2", "Lighter"])
+  expect page_shown(tab) == "1"
+  expect tab.texts(css("tbody .link"))[..3]
+    == ["Marlow Porch 14 Mk 4", "Halden Loaf 14 Mk 6", "Halden Loaf 14 Mk 8"]
 }
