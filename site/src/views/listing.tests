@@ -1,4 +1,4 @@
-import test_tabs { BrowserTab, css, open_tab, wait }
+import test_tabs { BrowserTab, css, open_tab, role, wait }
 import ../reading { click_each, shown_model }
 
 with test_tabs
@@ -45,4 +45,34 @@ test "a request takes the list back to its first page" {
   expect page_shown(tab) == "1"
   expect tab.texts(css("tbody .link"))[..3]
     == ["Marlow Porch 14 Mk 4", "Halden Loaf 14 Mk 6", "Halden Loaf 14 Mk 8"]
+}
+
+fn model_and_holds(tab: BrowserTab) -> List<Text> { tab.texts(css("#current, .hold")) }
+
+test "the list goes to its first page just when the model or the holds change, and keeps the rest" {
+  set_time_limit(120s)
+  search = css("input[type=search]")
+  tab = open_tab("/?trail=56.20.at-0")
+  tab.click("List")
+  tab.type(search, "Mk")
+  wait(1s)
+  tab.click(role(:button, "Speed"))
+
+  // Nothing is lighter than the first stop, so the first two change nothing.
+  for labels in [
+    "Lighter", css(".stop[aria-current]"), "Forward", "Back", "Cheaper", "Hold screen",
+    "Hold screen", css(".deal:first-child"), css("tbody tr:first-child .link"), "Copy link",
+    css("th:nth-child(2) .heading"), "Start over|Gaming laptop", "Undo",
+  ] {
+    tab.click("Page 2")
+    before = model_and_holds(tab)
+
+    // Earlier offers of Undo go first.
+    if labels != "Undo" { wait(1m) }
+    click_each(tab, labels.split('|').list())
+    expect page_shown(tab) == if model_and_holds(tab) == before { "2" } else { "1" }
+    expect tab.value(search) == "Mk"
+    expect tab.texts(css("tbody .link")).all(name => name.contains("Mk"))
+    expect tab.texts(css("[aria-sort=ascending]")) == ["Speed"]
+  }
 }
