@@ -1,6 +1,6 @@
 // The candidates as a table to search and sort, with the most similar first.
 import fields
-import extra/data_table { DataTable }
+import extra/data_table { DataTable, Query }
 import ../catalog
 import ../laptop { Feature, Laptop }
 import ../session
@@ -36,11 +36,20 @@ fn row_for(model: Laptop) -> Row {
 }
 
 pub view Listing() {
+  var query = Query {}
   live columns = [data_table.column("name", "Model")] + Feature.all.map(
     feature => data_table.column(feature.name, words.title(feature), searchable: false)
   )
   live rows = session.candidates.sorted_by(model => session.current.distance(model)).map(row_for)
-  live table = data_table.table(@rows, row => "{row.id}", @columns)
+  live table =
+    data_table.table(@rows, row => "{row.id}", @columns, @query, on.query: @query = value)
+
+  // `@table.show` would scroll to the list too, away from the button that was pressed.
+  task return_to_first_page {
+    restart on session.current, session.here.held
+
+    @query = @query.with_page(1)
+  }
 
   <DataTable table={@table} label="Models" empty="Nothing is left. Let go of a hold, or step back.">
     view cell(row, field) {
