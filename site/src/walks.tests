@@ -158,8 +158,7 @@ fn read_cards(tab: BrowserTab, now: Snapshot) {
   for i, card in cards {
     model = now.answer(:trade(card.tradeoff)) else panic("two candidates make it")
     gains = changes(now, model, card.tradeoff.gains)
-    expect tab.texts(css("#deal-{i} .share"))
-      == ["{card.payers} of the {card.gainers} that gain this have that catch"]
+    expect tab.texts(css("#deal-{i} .share")) == [words.share(card)]
     expect tab.texts(css("#deal-{i} .closest")) == ["{model.name} {gains.join(", ")}"]
     read_costs(tab, "#deal-{i}", now, card.tradeoff.gains, model)
   }

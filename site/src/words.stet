@@ -2,6 +2,7 @@
 import ./dead_ends { DeadEnd }
 import ./laptop { Feature, Kind, Laptop }
 import ./requests { Request, Tradeoff }
+import ./tradeoffs { Pattern }
 
 pub table title(feature: Feature) -> Str {
   :price   => "Price"
@@ -89,6 +90,28 @@ pub fn gains(tradeoff: Tradeoff) -> Text {
   }
 
   text
+}
+
+// How common a tradeoff is, such as "152 of the 166 that are faster are also pricier".
+pub fn share(pattern: Pattern) -> Text {
+  (gained, loss) = (pattern.tradeoff.gains, pattern.tradeoff.loss)
+  var text = "{pattern.payers} of the {pattern.gainers} that"
+  for i, gain in gained {
+    if i > 0 { text += " and" }
+    if i == 0 or verb_for(gain) != verb_for(gained[i - 1]) { text += " {verb_for(gain)}" }
+    if gain == :screen { text += " a" }
+    text += " {wish(gain).lower_ascii()}"
+  }
+
+  match drawback(loss).strip_prefix("with ") {
+    some(noun) => "{text} also have {noun}"
+    none => "{text} are also {drawback(loss)}"
+  }
+}
+
+table verb_for(feature: Feature) -> Str {
+  :price or :weight or :speed                => "are"
+  :battery or :screen or :memory or :storage => "have"
 }
 
 pub fn asked(request: Request) -> Text {

@@ -50,3 +50,19 @@ test "the holds that a step lets go are listed in a sentence" {
   expect not_held(4, [:price, :speed, :memory])
     == "Stop 5: price, speed and memory aren't held at this stop."
 }
+
+test "a count names each gain and each loss, with the verb that it takes" {
+  cases: List<(List<Feature>, Feature, Text)> = [
+    ([:speed], :price, "are faster are also pricier"),
+    ([:battery], :weight, "have longer battery life are also heavier"),
+    ([:price, :weight], :screen, "are cheaper and lighter also have a smaller screen"),
+    ([:price, :screen], :storage, "are cheaper and have a bigger screen also have less storage"),
+    ([:screen, :speed], :memory, "have a bigger screen and are faster also have less memory"),
+    ([:memory, :storage], :speed, "have more memory and more storage are also slower"),
+    ([:weight], :battery, "are lighter also have shorter battery life"),
+  ]
+  for (gained, loss, expected) in cases {
+    pattern = Pattern { tradeoff: Tradeoff { gains: gained, loss }, gainers: 9, payers: 5 }
+    expect share(pattern) == "5 of the 9 that {expected}"
+  }
+}

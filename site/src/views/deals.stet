@@ -43,7 +43,7 @@ view Deal(pattern: Pattern, position: Int) {
         <span class="bar">
           <span style.width="{pattern.payers * 100 / pattern.gainers}%"></span>
         </span>
-        "{pattern.payers} of the {pattern.gainers} that gain this have that catch"
+        {words.share(pattern)}
       </span>
       if @offer is some(offer) {
         <span class="closest">

@@ -1,11 +1,7 @@
-import test_tabs { BrowserTab, css, open_tab }
+import test_tabs { css, open_tab }
 import ../reading { click_each, shown_model }
 
 with test_tabs
-
-fn shares(tab: BrowserTab) -> List<Text> {
-  tab.texts(css(".share")).map(text => text.replace(" that gain this have that catch", ""))
-}
 
 test "each card says how common its tradeoff is, and leads to the model that it shows" {
   tab = open_tab("/")
@@ -15,7 +11,12 @@ test "each card says how common its tradeoff is, and leads to the model that it 
     "Lighter, but with a smaller screen",
     "Cheaper, but slower",
   ]
-  expect shares(tab) == ["152 of the 166", "127 of the 136", "94 of the 112", "83 of the 100"]
+  expect tab.texts(css(".share")) == [
+    "152 of the 166 that are faster are also pricier",
+    "127 of the 136 that have a bigger screen are also heavier",
+    "94 of the 112 that are lighter also have a smaller screen",
+    "83 of the 100 that are cheaper are also slower",
+  ]
   expect tab.texts(css("#deal-3 .closest")) == ["Marlow Porch 14 Mk 5 $100 less"]
   expect tab.texts(css("#deal-3 .cost")) == ["15 pts slower", "256 GB less storage"]
   expect tab.attribute(css("#deal-3 .bar span"), "style") == "width: 83%;"
@@ -27,7 +28,8 @@ test "each card says how common its tradeoff is, and leads to the model that it 
 test "the tradeoffs count only the candidates, and never give up what's held" {
   tab = open_tab("/")
   tab.click("Hold price")
-  expect shares(tab)[..2] == ["39 of the 40", "34 of the 39"]
+  expect tab.texts(css(".share"))[..2].map(text => "{text.cut_text(" that ").0}")
+    == ["39 of the 40", "34 of the 39"]
   expect not tab.has_text(css(".deals"), "pricier")
 }
 
