@@ -163,3 +163,15 @@ fn varied(ranked: [Pattern]) -> List<Pattern> {
 }
 
 fn are_alike(a: Tradeoff, b: Tradeoff) -> Bool { a.loss == b.loss or a.gains == b.gains }
+
+// Returns the first of the earlier cards' tradeoffs that leads to this model.
+pub fn leading_to(
+  model: Laptop,
+  earlier: [Pattern],
+  current: Laptop,
+  candidates: [Laptop],
+) -> Tradeoff? {
+  earlier.first_where(
+    it => Request.trade(it.tradeoff).closest(current, candidates) == model
+  )?.tradeoff
+}

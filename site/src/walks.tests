@@ -159,7 +159,12 @@ fn read_cards(tab: BrowserTab, now: Snapshot) {
     model = now.answer(:trade(card.tradeoff)) else panic("two candidates make it")
     gains = changes(now, model, card.tradeoff.gains)
     expect tab.texts(css("#deal-{i} .share")) == [words.share(card)]
-    expect tab.texts(css("#deal-{i} .closest")) == ["{model.name} {gains.join(", ")}"]
+    same = match cards[..i].first_where(other => now.answer(:trade(other.tradeoff)) == model) {
+      some(first) => " Leads to the same model as “{words.asked(:trade(first.tradeoff))}”"
+      none => ""
+    }
+
+    expect tab.texts(css("#deal-{i} .closest")) == ["{model.name} {gains.join(", ")}{same}"]
     read_costs(tab, "#deal-{i}", now, card.tradeoff.gains, model)
   }
 }

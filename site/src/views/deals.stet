@@ -18,12 +18,14 @@ pub view Deals() {
       <p class="notice">"The models that are left have no tradeoff in common."</p>
     }
     <div class="deals">
-      for i, pattern in @patterns key i { <Deal pattern={pattern} position={i}/> }
+      for i, pattern in @patterns key i {
+        <Deal pattern={pattern} position={i} earlier={@patterns[..i]}/>
+      }
     </div>
   </section>
 }
 
-view Deal(pattern: Pattern, position: Int) {
+view Deal(pattern: Pattern, position: Int, earlier: [Pattern]) {
   live tradeoff = pattern.tradeoff
   live request = Request.trade(@tradeoff)
   live offer = @request.offer(session.current, session.candidates)
@@ -54,6 +56,10 @@ view Deal(pattern: Pattern, position: Int) {
               .map(gain => words.change(session.current, offer.model, gain))
               .join(", ")}
           </small>
+          if tradeoffs.leading_to(offer.model, earlier, session.current, session.candidates)
+              is some(first) {
+            <small class="same">"Leads to the same model as “{words.asked(:trade(first))}”"</small>
+          }
         </span>
         <Costs offer={offer}/>
       }

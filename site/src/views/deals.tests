@@ -56,3 +56,10 @@ test "a card's drawback is solid if every candidate with its gains has it" {
   expect titles[3] == "Cheaper and bigger screen, but with less storage"
   expect tab.count(css("#deal-3 .cost")) == 4 and tab.count(css("#deal-3 .unavoidable")) == 4
 }
+
+test "a card that leads to the same model as an earlier one says so" {
+  tab = open_tab("/")
+  expect tab.texts(css(".closest b"))[..2] == ["Halden Loaf 15", "Halden Loaf 15"]
+  expect tab.texts(css("#deal-1 .same")) == ["Leads to the same model as “Faster, but pricier”"]
+  expect tab.count(css(".same")) == 1
+}
