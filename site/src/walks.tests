@@ -1,7 +1,8 @@
 // Makes the same presses on the page and on the plain trail, and reads the page back after each.
-// The wording comes from words.stet, which has its own tests.
+// The wording comes from words.stet and the ticks from axes.stet, which have their own tests.
 import random { Rng }
 import test_tabs { BrowserTab, css, open_tab, role, wait }
+import ./axes { Axis }
 import ./catalog
 import ./dead_ends { DeadEnd }
 import ./laptop { Feature, Laptop }
@@ -220,9 +221,16 @@ fn read_comparison(tab: BrowserTab, trail: PlainTrail) {
 
 fn read_map(tab: BrowserTab, trail: PlainTrail) {
   now = trail.now
-  ruled_out = catalog.models.count(other => now.holds().any(held => now.rise(other, held) < 0))
+  var ruled_out = catalog.models.filter(other => now.holds().any(held => now.rise(other, held) < 0))
+  fitted = now.candidates() + trail.stops().map(stop => stop.model)
+  for (side, feature) in [("across", Feature.price), ("up", Feature.weight)] {
+    ticks = Axis(feature, fitted).ticks()
+    expect tab.texts(css(".tick.{side}")) == ticks.map(tick => words.measure(feature, tick))
+    ruled_out.retain(other => ticks[0] <= other.amount(feature) <= ticks[ticks.size - 1])
+  }
+
   expect tab.count(css(".candidate")) == now.candidates().size
-  expect tab.count(css(".ruled-out")) == ruled_out
+  expect tab.count(css(".ruled-out")) == ruled_out.size
   expect tab.count(css(".route circle")) == trail.behind.size + 1
 }
 

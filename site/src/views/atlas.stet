@@ -1,4 +1,4 @@
-// A map of the whole catalog by two features, with the trail drawn across it.
+// A map of the candidates by two features, with the trail drawn across it.
 import extra/zoomable { Zoomable }
 import ../axes { Axis }
 import ../catalog
@@ -13,6 +13,7 @@ pub view Atlas() {
   var up = Feature.weight
   var picked_id: Int? = none
   live picked = session.candidates.first_where(model => model.id == @picked_id)
+  live fitted = session.candidates + session.trail.stops.map(stop => stop.model)
 
   <div class="atlas">
     <div>
@@ -27,11 +28,7 @@ pub view Atlas() {
         </ul>
       </div>
       <Zoomable label="Map of the catalog" most={4.0} class="frame">
-        <Plot
-          across={Axis(@across, catalog.models)}
-          up={Axis(@up, catalog.models)}
-          picked_id={edit @picked_id}
-        />
+        <Plot across={Axis(@across, @fitted)} up={Axis(@up, @fitted)} picked_id={edit @picked_id}/>
       </Zoomable>
     </div>
     <aside aria-label="The model that you picked">
@@ -102,12 +99,13 @@ view Plot(across: Axis, up: Axis, edit picked_id: Int?) {
     // A finger's tap has no move before it, so a press takes aim too.
     <svg
       role="img"
-      aria-label="Every model's {up.feature.name} against its {across.feature.name}"
+      aria-label="Each candidate's {up.feature.name} against its {across.feature.name}"
       on.pointermove={@aimed_id = id_under(event, across, up)}
       on.pointerdown={@aimed_id = id_under(event, across, up)}
     >
       <Grid across={across} up={up}/>
       for model in catalog.models if not session.here.allows(model) {
+        if not across.covers(model) or not up.covers(model) { continue }
         <circle class="ruled-out" cx="{x_of(across, model)}%" cy="{y_of(up, model)}%" r="2.5"/>
       }
       // The dots are for a pointer. The list offers the same models to the keyboard.

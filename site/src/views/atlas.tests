@@ -46,13 +46,38 @@ test "each leg of the route starts at the stop before, and a number sits on its 
   expect percents(tab, ".route text:last-of-type", ["x", "y"]) == [66.0, 23.0]
 }
 
-test "a dot that's ruled out stays where it was" {
+test "a dot that's ruled out sits at its figures on the fitted axes" {
   tab = open_tab("/")
-  place =
-    ["cx", "cy"].map(name => "[{name}='{tab.attribute(css("#dot-23"), name) else ""}']").join("")
-  expect tab.count(css(".ruled-out{place}")) == 0
+
+  // The Halden Loaf 14 Mk 7 costs $1,099 and weighs 1.45 kg.
+  dot = css(".ruled-out[cx='84.9%'][cy='65%']")
+  expect tab.count(dot) == 0
   tab.click("Hold price")
-  expect tab.count(css(".ruled-out{place}")) == 1
+  expect ends(tab, ".tick.across") == "$250 to $1,250"
+    and ends(tab, ".tick.up") == "750 g to 2.75 kg"
+  expect tab.count(dot) == 1
+}
+
+fn ends(tab: BrowserTab, selector: Str) -> Text {
+  ticks = tab.texts(css(selector))
+  "{ticks[0]} to {ticks[ticks.size - 1]}"
+}
+
+test "the axes spread out a few candidates that are much alike" {
+  tab = open_tab("/?trail=120.hold-price.weight.battery-for-speed.hold-screen")
+  expect tab.texts(css(".tick.across")).join(" ") == "$340 $350 $360 $370 $380 $390 $400"
+  expect ends(tab, ".tick.up") == "1 kg to 2.5 kg"
+
+  // Four cost $349, and the rest and the stops cost $399.
+  expect tab.count(css(".candidate[cx='15%']")) == 4
+  expect tab.count(css(".candidate[cx^='98.3']")) == 11
+  expect tab.count(css(".route circle[cx^='98.3']")) == 3
+}
+
+test "the axes take in a stop that's ruled out, whether it's behind or ahead" {
+  // Model 23 costs $2,299, and no candidate costs more than $1,049.
+  tab = open_tab(each("/?trail=23.43.hold-price", "/?trail=43.hold-price.price.hold-price.23.at-0"))
+  expect ends(tab, ".tick.across") == "$0 to $2,500"
 }
 
 test "a hold grays out the dots that it rules out, even one that was picked" {
@@ -61,7 +86,10 @@ test "a hold grays out the dots that it rules out, even one that was picked" {
   expect tab.is_visible("Go to this one")
   tab.click("Hold price")
   expect not tab.is_visible("Go to this one")
-  expect tab.count(css(".candidate")) == 103 and tab.count(css(".ruled-out")) == 196
+  expect tab.count(css(".candidate")) == 103
+
+  // The price axis ends at $1,250.
+  expect tab.count(css(".ruled-out")) == catalog.models.count(model => 1049 < model.dollars <= 1250)
 }
 
 test "a dot can be picked while the map is zoomed in" {
