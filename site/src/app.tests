@@ -61,3 +61,13 @@ test "a trail through the whole catalog ends with nothing left, and steps back" 
   tab.click("Back")
   expect tab.texts(css("#remaining")) == ["1"]
 }
+
+test "Undo brings back a trail through the whole catalog" {
+  set_time_limit(120s)
+  address = "/?trail={List.filled_by(300, id => "{id}").join(".")}.at-0"
+  tab = open_tab(address)
+  click_each(tab, each("Faster", "Start over|Gaming laptop").split('|').list())
+  expect tab.count(css(".stop")) <= 2
+  tab.click("Undo")
+  expect tab.address() == address and tab.count(css(".stop")) == 300
+}

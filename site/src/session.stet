@@ -44,8 +44,7 @@ pub fn make(move: Move) {
   claim before Trail.make(moved, made, _) { moved == old @trail and made == move }
   claim after Trail.make(_, _, _) returned true { update_address called }
 
-  // Undo is offered just when a stop ahead isn't left as it was, and it has the whole earlier
-  // trail.
+  // Undo is offered just when a stop ahead isn't left as it was, and has the whole earlier trail.
   claim after Trail.make(moved, _, _) returned _ {
     (offer_undo called) == any i in old @trail.position + 1..old @trail.stops.size {
       moved.stops.get(i) != (old @trail).stops[i]
@@ -67,6 +66,7 @@ pub fn make(move: Move) {
     }
   }
 
+  // A proof forgets what a var holds between reads, so the trail is changed through one name.
   earlier = @trail
   edit later = @trail
   if not later.make(move, catalog.models) { return }
@@ -101,6 +101,9 @@ pub fn make_and_show(move: Move) {
 pub fn start_over(first: Laptop) { replace_trail(Trail(first), "Your trail was cleared.") }
 
 fn replace_trail(take next: Trail, notice: Str) {
+  claim if old @trail.stops.size > 1 { offer_undo called }
+  claim before offer_undo(kept, _) { kept == old @trail }
+
   earlier = replace(edit @trail, next)
   update_address()
   if earlier.stops.size > 1 or not earlier.here().held.is_empty() { offer_undo(earlier, notice) }
