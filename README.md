@@ -45,14 +45,21 @@ These hold for every catalog and every trail, for calls that return. A trail can
 8. Each card has one or two gains and one loss, and its two counts are true of the candidates. At least two of them make it, and at least half of those that have its gains. There are at most four cards, with the most common first, and no two have the same gains or the same loss. A common tradeoff is left out only if there are four cards, or one has the same gains or loss. So there's a card whenever any tradeoff is common. Which ones win when they compete is only tested.
 9. "Nothing in the catalog beats it" is the reason given just when that's so, and the trail is blamed only if every better model is on it. When holds are blamed, the count is that of the better models, not yet passed through, that they rule out.
 
-The controls call `session.make`, which is proved to make just the move that it's sent, once, on the page's trail and with the whole catalog, and to rewrite the address if it's made. Some call it through `step_by` or `make_and_show`, which are proved to pass on just their move, and none can go around it. That assumes Stet's experimental model of a page. The proofs stop there: none says which move a control sends, what the address then holds, which values a view passes to the rules, or what it draws.
+These are proved of the page's own code in [session.stet](site/src/session.stet), assuming Stet's experimental model of a page.
+
+10. `make`, which the controls call, makes just the move that it's sent, once, from the page's trail and with the whole catalog. It rewrites the address if the move is made. Some controls call it through `step_by` or `make_and_show`, which pass on just their move. Only `make` and the reading of a link can make a move.
+11. `make` calls for an Undo just when a stop ahead isn't left as it was, and no model leaves the trail without one. Start over and Undo call for one whenever they replace two stops or more. Each is given exactly the trail that you had.
+12. `make` shows a notice just when a hold goes that you didn't let go of yourself.
+
+The proofs stop there. None says which move a control sends, that the page keeps the trail that results, what the address or a notice then says, that an Undo that's called for is shown and works, which values a view passes to the rules, or what it draws.
 
 ## What's only tested
 
 - That each control makes the right move, and all that's drawn: the figures and their wording, the cards, the comparison, the map, the list, and the strong and weak points. Page tests read these back.
-- Start over and Undo, which replace the whole trail, and when Undo is offered.
+- That Undo is shown and brings the trail back, that it's offered for a lone model's holds, and which model Start over goes to.
+- Which holds a notice names, the wait after H, the map's axes, and the list's return to its first page.
 - That the catalog has 300 different ids and names, with believable figures. A pick goes by its id.
-- That a link reads back as the same trail, and is refused if a move in it can't be read or made. A link is read by making its moves again, so it can't break the rules above. But one that's cut short may still be read, as another trail. Changing the catalog or the measure of similarity changes where old links lead.
+- That a link reads back as the same trail, and is refused if a move in it can't be read or made. A link is read by making its moves again, so it can't break the rules above. But one that's cut short may still be read, as another trail. Changing the catalog or the measure of similarity would change where old links lead, so a test pins where three links lead from each model.
 - That nothing panics. An index, a sum or a figure's range is checked at run time wherever the compiler couldn't prove it safe.
 
 [plain.tests](site/src/plain.tests) is a plain version of the trail and the cards, which calls none of the real code. Every kind of move is compared with it from each of the 300 models, and so are random sequences of moves, and catalogs full of ties. [walks.tests](site/src/walks.tests) presses the page's own controls, and compares what's shown with the plain version after each press.
@@ -63,4 +70,4 @@ The page has been looked at only in Chromium, and hasn't been tried with a scree
 
 The rules are the files at the top of site/src, apart from session.stet, which has the state, and app.stet, which lays out the views in site/src/views. Read laptop.stet, requests.stet and trail.stet first.
 
-The page uses Stet's look, icons, data table, zoomable frame, tabs, menus, dialog, toasts and shortcuts. It leaves out the combobox, since the list's search already finds a model by name, and tooltips, since what a request costs has to show without a pointer. The map is drawn by hand, as there's no part for charts.
+The page uses Stet's look, icons, data table, zoomable frame, tabs, menus, dialog, toasts and shortcuts. It keeps the wait after H itself, since the shortcuts' own sequences time out and can't be shown. It leaves out the combobox, since the list's search already finds a model by name, and tooltips, since what a request costs has to show without a pointer. The map is drawn by hand, as there's no part for charts.
