@@ -11,6 +11,8 @@ A catalog of three hundred made-up laptops, which you browse by saying what's wr
 
 - **Ask** for cheaper, lighter, longer battery life, a bigger screen, faster, more memory or more storage. Each button shows beforehand what you'd gain and give up. Here and on the cards, a drawback is drawn solid just when no candidate gives the gains without it.
 - **Hold** a feature that you like, and it won't get worse.
+- **Limit** a feature to a figure, such as a budget of $1,200. Unlike a hold, a limit stays where you put it.
+- **Take a way out** when holds or limits leave a button with no answer, such as "Allow 8 GB of memory".
 - **Make a trade.** Up to four cards show tradeoffs that are common among the remaining models, such as lighter with a smaller screen.
 - **Step back** to any stop on the trail, or compare the stops side by side.
 - **See what's left** on a map or in a list, and go straight to any of those models. Where several share a dot, pressing it lets you choose among them.
@@ -19,17 +21,33 @@ The address holds the trail, so you can reload it or send it to a friend. The ke
 
 ## The rules
 
-- The *candidates*, or models "still in the running", are those that you haven't passed through and that are no worse on anything held. Requests go only to candidates, so they skip the models that you've passed through. Otherwise Lighter and Cheaper could bounce between the same two models. When there's none, the button says whether that's down to the catalog, your holds or your trail.
-- A hold tightens at each step. If a held price drops from $1,049 to $849, the limit is then $849.
-- Stepping back restores the holds that you left that stop with, so a hold from later on doesn't prevent it. When a step in either direction lets go of any holds, a notice names them. The stops ahead are kept until you ask for something or change a hold.
-- Starting over clears both trail and holds. Undo is offered for ten seconds after that, and after any request or change of hold that drops stops. It brings back exactly the trail that you had, and can itself be undone. A request drops nothing if it finds no model, or makes the one stop ahead again just as it was. A lone model with no holds doesn't count as a trail to lose, so replacing one offers no Undo.
+- The *candidates*, or models "still in the running", are those that you haven't passed through, that are no worse on anything held, and that meet every limit. Requests go only to candidates, so they skip the models that you've passed through. Otherwise Lighter and Cheaper could bounce between the same two models. When there's none, the button says whether that's down to the catalog, your trail, or your holds, your limits or both.
+- A hold tightens at each step. If a held price drops from $1,049 to $849, it's then held at $849.
+- Stepping back restores the holds that you left that stop with, so a hold from later on doesn't prevent it. When a step in either direction lets go of any holds, a notice names them. The stops ahead are kept until you ask for something, or change a hold or a limit.
+- Starting over clears the trail, the holds and the limits. Undo is offered for ten seconds after that, and after anything else that drops stops. It brings back exactly the trail that you had, and can itself be undone. A request drops nothing if it finds no model, or makes the one stop ahead again just as it was. A lone model with no holds or limits doesn't count as a trail to lose, so replacing one offers no Undo.
 - A bigger screen counts as better, since the brief gives a smaller one as a drawback.
 - "Most similar" is by the weighted, squared, relative differences of the seven features. A tie goes to the model that's first in the catalog.
 - A tradeoff is one or two gains and one loss. It's common if at least two candidates make it, and at least half of those that have its gains. When they compete for a card, it goes to the one that the most candidates make beyond what chance would give.
 - A card's count names its features, as in "152 of the 166 that are faster are also pricier". A card that leads to the same model as an earlier one says so, and names the first such card.
 - The map's axes fit the candidates and all of the trail's stops, including those ahead, with round ticks that suit the range. A ruled-out model that's beyond them isn't drawn.
-- The list goes back to its first page when the model shown or the holds change. It keeps its search and its sorting.
+- The list goes back to its first page when the model shown, the holds or the limits change. It keeps its search and its sorting.
+- The shown model's speed is good for "Browsing" below 70 pts, "Office work" below 150, and otherwise "Editing and games".
 - A link that opens today must always open the same trail. Links have no checksum, so they can be written by hand, but `?trail=43.23` cut to `43.2` opens another laptop with no warning. So could any old link after a change to the catalog.
+
+### Limits
+
+- Price and weight can have an "at most", and battery, speed, memory and storage an "at least". The screen can have either or both. An equal figure meets a limit. A feature can have both a limit and a hold, and requests carry limits on unchanged.
+- A figure is above 0 and below 10,000: kilograms to two decimals at most, hours or inches to one, or whole dollars, points or GB. A price may have a "$" and a thousands comma. Spaces around it are ignored, and ".9" is 0.9. Anything else is refused beside the field. A limit is always shown in the unit that it's typed in, so 1 TB is 1024 GB.
+- Enter or Set confirms a field, and leaving it doesn't. An empty field removes the limit. Confirming what's already so changes nothing, and keeps the stops ahead.
+- If the model shown meets a new limit, or you remove one, you stay at the stop. Otherwise you go to the most similar candidate that meets it. That's a new stop, labeled with the limit, and the one that you left keeps its old limits. If there's no such candidate, nothing changes, and you're told the tightest figure that would be accepted, which may be the shown model's own.
+- Stepping restores that stop's own limits, and a notice names any that it removes or loosens.
+- In the address, a limit is the feature, `max` or `min`, and the figure as it's typed, with `_` for the decimal point, since dots part the moves. `none` removes it. So `?trail=43.price-max-1200.screen-min-13_3.weight.price-max-none` sets two limits, asks for lighter, and removes the first at the second stop. Each does just what confirming it would, so it may make a stop.
+
+### Ways out
+
+- For these, a hold and its feature's limit count as one thing. The screen's hold goes with its "at least", and its "at most" stands alone.
+- When holds or limits leave a button with no answer, take the better models that you haven't passed through. For each thing that's all that rules some of them out, the button offers the nearest figure among those. The offers are in the features' order, with the screen's "at least" first. If there are none, it says that more than one thing would have to give.
+- Pressing one lets go of that hold, if any, and sets that limit to the figure, unless the limit there already allows it. That's one change, at this stop, and nothing else loosens. The request isn't made.
 
 ## What's proved
 
