@@ -36,6 +36,20 @@ pub fn Limit.is_met(self, model: Laptop) -> Bool {
   @allows(model.amount(@bound.feature))
 }
 
+// The tightest figure that one of these models meets.
+pub fn Bound.tightest_met(self, models: [Laptop]) -> Int? {
+  claim (result is none) == models.is_empty()
+  claim if result is some(figure) { models.any(model => model.amount(@feature) == figure) }
+  claim if result is some(figure) {
+    every model in models {
+      Limit { bound: self, figure: model.amount(@feature) }.allows(figure)
+    }
+  }
+
+  amounts = models.map(model => Int(model.amount(@feature)))
+  if @is_upper { amounts.min() } else { amounts.max() }
+}
+
 // An optional figure for each bound.
 pub type Limits { figures: [Int?; 8] }
 

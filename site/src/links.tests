@@ -10,7 +10,7 @@ test "a link with every kind of move reads back as it was written" {
   expect write(trail) == text
 }
 
-test "a link that's damaged, or that breaks a hold, is refused" {
+test "a link that's damaged, or that breaks a hold or a limit, is refused" {
   text = each(
     "",
     ".",
@@ -25,8 +25,25 @@ test "a link that's damaged, or that breaks a hold, is refused" {
     "43.price-price-for-speed",
     "43.price-weight-battery-for-screen",
     "43.hold-price.23",
+    "43.price-max-1049.23",
+    "43.price-max-200",
+    "43.price-max-",
+    "43.price-max-10000",
+    "43.price-min-500",
+    "43.weight-max-1_234",
   )
   expect read(text, catalog.models) is none
+}
+
+test "a link keeps each stop's limits, even where the one that made a stop was then changed" {
+  text = each(
+    "43.price-max-1200.screen-min-13_3.weight.price-max-none",
+    "43.weight-max-1_2.price-max-800.at-1",
+    "43.weight-max-2.weight-max-1_2.weight-max-2",
+    "43.screen-max-13_3.hold-screen.screen-max-none",
+    "43.weight-max-9999_99.battery-min-0_1",
+  )
+  expect read(text, catalog.models).map(write) == text
 }
 
 test "any trail reads back the same" (start: ModelId, pressed: List<Press>) {

@@ -1,6 +1,7 @@
 // A slow, plain version of the trail, to compare the real one with. It's written from README.md,
 // and has to call none of the real code's functions, or a mistake in one would be in both.
 import ./laptop { Feature, Laptop }
+import ./limits { Bound, Limit }
 import ./requests { Request, Tradeoff }
 import ./tradeoffs { Pattern }
 import ./trail { Move }
@@ -30,8 +31,28 @@ pub fn unlikeness(a: Laptop, b: Laptop) -> Int {
   total
 }
 
+// How far a model is on the right side of a limit.
+pub fn room(model: Laptop, bound: Bound, figure: Int) -> Int {
+  match bound {
+    :most_price => figure - model.dollars
+    :most_weight => figure - model.grams
+    :least_battery => model.battery_minutes - figure
+    :least_screen => model.screen_tenths - figure
+    :most_screen => figure - model.screen_tenths
+    :least_speed => model.speed_points - figure
+    :least_memory => model.memory_gb - figure
+    :least_storage => model.storage_gb - figure
+  }
+}
+
 // Each stop saves a whole list of the models that haven't been seen.
-pub data Snapshot { model: Laptop, request: Request, held: Set<Feature>, unseen: List<Laptop> }
+pub data Snapshot {
+  model: Laptop,
+  request: Request,
+  held: Set<Feature>,
+  limits: Map<Bound, Int> = Map(),
+  unseen: List<Laptop>,
+}
 
 pub fn Snapshot.rise(self, other: Laptop, feature: Feature) -> Int {
   score(other, feature) - score(@model, feature)
@@ -42,6 +63,7 @@ pub fn Snapshot.holds(self) -> List<Feature> { Feature.all.filter(feature => @he
 pub fn Snapshot.candidates(self) -> List<Laptop> {
   var left = copy @unseen
   for feature in @held { left.retain(other => @rise(other, feature) >= 0) }
+  for bound, figure in @limits { left.retain(other => room(other, bound, figure) >= 0) }
   left
 }
 
@@ -50,6 +72,7 @@ pub fn Snapshot.matches(self, request: Request) -> List<Laptop> {
   match request {
     :better(feature) => left.retain(other => @rise(other, feature) > 0)
     :model(id) => left.retain(other => other.id == id)
+    :within(limit) => left.retain(other => room(other, limit.bound, limit.figure) >= 0)
     :trade(tradeoff) => {
       for gain in tradeoff.gains { left.retain(other => @rise(other, gain) > 0) }
       left.retain(other => @rise(other, tradeoff.loss) < 0)
@@ -114,12 +137,20 @@ pub fn PlainTrail.make(edit self, move: Move) -> Bool {
     :ask(request) => {
       model = @now.answer(request) else return false
       unseen = @now.unseen.filter(other => other.id != model.id)
-      next = Snapshot { model, request, held: @now.held, unseen }
+      next = Snapshot { model, request, held: @now.held, limits: @now.limits, unseen }
       @behind.push(replace(edit @now, next))
       @ahead.clear()
     }
     :toggle_hold(feature) => {
       if not @now.held.add(feature) { _ = @now.held.swap_remove(feature) }
+      @ahead.clear()
+    }
+    :set_limit(bound, none) => if @now.limits.swap_remove(bound) is not none { @ahead.clear() }
+    :set_limit(bound, some(figure)) => {
+      if @now.limits.get(bound) == figure { return true }
+      must_leave = room(@now.model, bound, figure) < 0
+      if must_leave and not @make(:ask(:within(Limit { bound, figure }))) { return false }
+      @now.limits[bound] = figure
       @ahead.clear()
     }
     :step_to(position) => {

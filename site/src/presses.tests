@@ -1,6 +1,8 @@
 // Generated presses, for the tests that walk a trail at random.
 import random
+import ./catalog
 import ./laptop { Feature }
+import ./limits { Bound }
 import ./requests { Tradeoff }
 import ./trail { Move, Trail }
 
@@ -12,6 +14,9 @@ pub type Press =
   | pick(ModelId)
   | pick_again(stop: u8)
   | hold(Feature)
+  | limit(bound: Bound, like: ModelId)
+  | limit_as_at(bound: Bound, stop: u8)
+  | unlimit(Bound)
   | back
   | forward
   | jump(stop: u8)
@@ -25,6 +30,10 @@ pub fn Press.move_on(self, trail: Trail) -> Move {
     :pick(id) => :ask(:model(id))
     :pick_again(stop) => :ask(:model(trail.stops[stop % trail.stops.size].model.id))
     :hold(feature) => :toggle_hold(feature)
+    :limit(bound, like) => :set_limit(bound, catalog.models[like].amount(bound.feature))
+    :limit_as_at(bound, stop) =>
+      :set_limit(bound, trail.stops[stop % trail.stops.size].model.amount(bound.feature))
+    :unlimit(bound) => :set_limit(bound, none)
     :back => :step_to(trail.position - 1)
     :forward => :step_to(trail.position + 1)
     :jump(stop) => :step_to(stop % trail.stops.size)
@@ -35,6 +44,7 @@ pub fn Press.move_on(self, trail: Trail) -> Move {
 pub fn tour(seed: ModelId) -> List<Press> {
   var rng = random.new(seed), features = Feature.all.map(it => it)
   rng.shuffle(edit features)
+  bounds = List.filled_by(3, i => Bound.all[(seed + i * (seed / 8)) % Bound.all.size])
   [
     :improve(features[0]),
     :trade(features[1], none, features[2]),
@@ -52,5 +62,15 @@ pub fn tour(seed: ModelId) -> List<Press> {
     :back,
     :hold(features[0]),
     :forward,
+    :limit(bounds[0], rng.below(300)),
+    :limit(bounds[1], rng.below(300)),
+    :limit_as_at(bounds[1], 0),
+    :improve(features[1]),
+    :limit(bounds[2], rng.below(300)),
+    :unlimit(bounds[2]),
+    :back,
+    :limit_as_at(bounds[1], 0),
+    :unlimit(bounds[2]),
+    :unlimit(bounds[0]),
   ]
 }

@@ -56,8 +56,8 @@ pub proof fn held_never_worsens(trail: Trail, feature: Feature, from: Int, to: I
   if from < to { held_never_worsens(trail, feature, from, to - 1) }
 }
 
-// The harm that a hold is there to prevent: whatever a person asks for, and whatever else they hold
-// or let go, the feature stays held and is no worse than when they began.
+// The harm that a hold is there to prevent: whatever a person asks for, and whatever else they
+// hold, limit or let go, the feature stays held and is no worse than when they began.
 pub fn holding_protects(edit trail: Trail, feature: Feature, moves: [Move], catalog: [Laptop]) {
   require trail.here().held.has(feature)
   spec first = old trail.here().model
@@ -70,7 +70,7 @@ pub fn holding_protects(edit trail: Trail, feature: Feature, moves: [Move], cata
 }
 
 // A person leaves a stop by a request, and makes any moves further along the trail. When they step
-// back, the model, the holds and the candidates are exactly as they left them.
+// back, the model, holds, limits and candidates are exactly as they left them.
 pub fn stepping_back_restores(
   edit trail: Trail,
   request: Request,
@@ -94,7 +94,7 @@ pub fn stepping_back_restores(
 }
 
 // The same goes for leaving by Forward or Back, and for passing the stop in either direction. Only
-// doing something new at an earlier stop, or changing a hold at this one, ends that.
+// doing something new at an earlier stop, or changing a hold or a limit at this one, ends that.
 pub fn wandering_restores(edit trail: Trail, moves: [Move], catalog: [Laptop]) {
   spec before = old trail
   claim trail.here() == before.here()
@@ -105,7 +105,7 @@ pub fn wandering_restores(edit trail: Trail, moves: [Move], catalog: [Laptop]) {
     invariant home < trail.stops.size and trail.stops[..home + 1] == before.walked()
 
     if move is not :step_to(_) and trail.position < home { break }
-    if move is :toggle_hold(_) and trail.position == home { break }
+    if move is :toggle_hold(_) | :set_limit(_, _) and trail.position == home { break }
     _ = trail.make(move, catalog)
   }
 

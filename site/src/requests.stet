@@ -1,5 +1,6 @@
 // What a person can ask for, and which of the candidates answers it.
 import ./laptop { Feature, Laptop }
+import ./limits { Limit }
 
 // Better on each of the gains, and worse on the loss, as in "cheaper, with a smaller screen".
 pub data Tradeoff { gains: List<Feature>, loss: Feature }
@@ -11,7 +12,8 @@ pub spec fn makes_trade(tradeoff: Tradeoff, from: Laptop, to: Laptop) -> Bool {
   }
 }
 
-pub type Request = better(Feature) | trade(Tradeoff) | model(id: Int)
+// `within` asks for a model that meets a limit which the current one doesn't.
+pub type Request = better(Feature) | trade(Tradeoff) | model(id: Int) | within(Limit)
 
 // Whether going from one model to another gives what was asked for.
 pub fn Request.is_met(self, from: Laptop, to: Laptop) -> Bool {
@@ -19,6 +21,7 @@ pub fn Request.is_met(self, from: Laptop, to: Laptop) -> Bool {
   claim if self is :better(feature) { result == to.beats(from, feature) }
   claim if self is :model(id) { result == (to.id == id) }
   claim if self is :trade(tradeoff) { result == makes_trade(tradeoff, from, to) }
+  claim if self is :within(limit) { result == (limit.is_met(to) and not limit.is_met(from)) }
 
   if self is :trade(tradeoff) and not from.beats(to, tradeoff.loss) { return false }
   @has_gains(from, to)
@@ -30,6 +33,7 @@ fn Request.has_gains(self, from: Laptop, to: Laptop) -> Bool {
     :better(feature) => to.beats(from, feature)
     :trade(tradeoff) => tradeoff.gains.all(gain => to.beats(from, gain))
     :model(id) => to.id == id
+    :within(limit) => limit.is_met(to) and not limit.is_met(from)
   }
 }
 
@@ -79,6 +83,7 @@ pub fn Request.offer(self, current: Laptop, candidates: [Laptop]) -> Offer? {
           :better(gain) => not other.beats(current, gain)
           :trade(tradeoff) => any gain in tradeoff.gains { not other.beats(current, gain) }
           :model(id) => other.id != id
+          :within(limit) => not limit.is_met(other)
         }
       }
     }

@@ -1,15 +1,39 @@
 // The models that a person has been through, and the ones that are still in the running.
 import ./laptop { Feature, Laptop }
+import ./limits { Bound, Limit, Limits }
 import ./requests { Request }
 
 // `request` is what led to this model, and `held` is what may not get worse on leaving it.
-pub data Stop { model: Laptop, request: Request, held: List<Feature> }
+pub data Stop { model: Laptop, request: Request, held: List<Feature>, limits: Limits }
 
 // Whether a model is at least as good as this stop's on every feature that's held.
-pub fn Stop.allows(self, other: Laptop) -> Bool {
+pub fn Stop.holds_allow(self, other: Laptop) -> Bool {
   claim result == not any feature: Feature { @held.has(feature) and @model.beats(other, feature) }
 
   @held.all(feature => not @model.beats(other, feature))
+}
+
+pub fn Stop.allows(self, other: Laptop) -> Bool {
+  claim result == (@holds_allow(other) and @limits.are_met(other))
+
+  @holds_allow(other) and @limits.are_met(other)
+}
+
+// The stop that a request leads to.
+pub fn Stop.next(self, model: Laptop, request: Request) -> Stop {
+  claim result.model == model and result.request == request and result.held == @held
+
+  // Limits are carried on unchanged, apart from one that's being asked for.
+  claim every bound: Bound {
+    result.limits.figure(bound) == match request {
+      :within(limit) if limit.bound == bound => some(limit.figure)
+      else => @limits.figure(bound)
+    }
+  }
+
+  var stop = Stop { ..copy self, model, request }
+  if request is :within(limit) { stop.limits = @limits.changed(limit.bound, limit.figure) }
+  stop
 }
 
 // The person is at `stops[position]`. Any later stops are those that they've stepped back from,
@@ -20,7 +44,9 @@ pub type Trail { pub readonly stops: List<Stop>, pub readonly position: Int }
   claim every i in 1..@stops.size {
     @stops[i].request.is_met(@stops[i - 1].model, @stops[i].model)
   }
-  // No step made a held feature worse.
+  // Each model meets all of its stop's limits.
+  claim every stop in @stops { stop.limits.are_met(stop.model) }
+  // No step made a held feature worse, or went past a limit.
   claim every i in 1..@stops.size { @stops[i - 1].allows(@stops[i].model) }
   // The trail never goes in a circle.
   claim every later in 0..@stops.size {
@@ -29,8 +55,10 @@ pub type Trail { pub readonly stops: List<Stop>, pub readonly position: Int }
 
 pub fn Trail.new(first: Laptop) -> Trail {
   claim result.stops.size == 1 and result.here().model == first and result.here().held.is_empty()
+  claim every bound: Bound { result.here().limits.figure(bound) is none }
 
-  Trail { stops: [Stop { model: first, request: :model(first.id), held: [] }], position: 0 }
+  stop = Stop { model: first, request: :model(first.id), held: [], limits: Limits() }
+  Trail { stops: [stop], position: 0 }
 }
 
 pub fn Trail.here(self) -> Stop { @stops[@position] }
@@ -80,16 +108,12 @@ fn Trail.ask(edit self, request: Request, catalog: [Laptop]) -> Bool {
   claim if not result { identical(self, before) }
   claim if answer is some(model) {
     @position == before.position + 1
-      and @stops == before.walked() + [Stop { model, request, held: before.here().held }]
+      and @stops == before.walked() + [before.here().next(model, request)]
   }
 
   here = @here()
   model = request.closest(here.model, @candidates(catalog)) else return false
-  self = Trail {
-    stops: @walked() + [Stop { model, request, held: here.held }],
-    position: @position + 1,
-  }
-
+  self = Trail { stops: @walked() + [here.next(model, request)], position: @position + 1 }
   true
 }
 
@@ -108,6 +132,25 @@ fn Trail.toggle_hold(edit self, feature: Feature) {
   self = Trail { stops: @stops[..@position] + [Stop { ..here, held }], position: @position }
 }
 
+// Sets a limit, or removes it if `figure` is none. Returns false if neither the model nor any
+// candidate meets it.
+fn Trail.set_limit(edit self, bound: Bound, figure: Int?, catalog: [Laptop]) -> Bool {
+  here = @here()
+  if here.limits.figure(bound) == figure { return true }
+  stop = Stop { ..here, limits: here.limits.changed(bound, figure) }
+  if stop.limits.get(bound) is some(limit) and not limit.is_met(here.model) {
+    return @ask(:within(limit), catalog)
+  }
+
+  self = Trail { stops: @stops[..@position] + [stop], position: @position }
+  true
+}
+
+// The tightest figure that a limit could be set to.
+pub fn Trail.tightest(self, bound: Bound, catalog: [Laptop]) -> Int {
+  bound.tightest_met([@here().model] + @candidates(catalog)) else panic("the list isn't empty")
+}
+
 // Steps back or forward to another stop. Returns false if there's no such stop.
 fn Trail.step_to(edit self, position: Int) -> Bool {
   claim result == (0 <= position < @stops.size)
@@ -120,7 +163,11 @@ fn Trail.step_to(edit self, position: Int) -> Bool {
 }
 
 // Everything that a person can do to a trail.
-pub type Move = ask(Request) | toggle_hold(Feature) | step_to(position: Int)
+pub type Move =
+  | ask(Request)
+  | toggle_hold(Feature)
+  | set_limit(bound: Bound, figure: Int?)
+  | step_to(position: Int)
 
 // Returns false, and changes nothing, if the move can't be made. Other files have no other way to
 // change a trail, so the claims here say all that each move does.
@@ -129,14 +176,14 @@ pub fn Trail.make(edit self, move: Move, catalog: [Laptop]) -> Bool {
   spec left = before.here()
   claim result or identical(self, before)
 
-  // A request leads to the model that its offer names, and carries the holds on. The stops behind
-  // stay as they were, and those ahead are dropped.
+  // A request leads to the model that its offer names, and carries the holds and limits on. The
+  // stops behind stay as they were, and those ahead are dropped.
   claim if move is :ask(request) {
     match request.offer(left.model, before.candidates(catalog)) {
       none => not result
       some(offer) => result
         and @position == before.position + 1
-        and @stops == before.walked() + [Stop { model: offer.model, request, held: left.held }]
+        and @stops == before.walked() + [left.next(offer.model, request)]
     }
   }
 
@@ -151,6 +198,26 @@ pub fn Trail.make(edit self, move: Move, catalog: [Laptop]) -> Bool {
       }
   }
 
+  // Confirming what's already so changes nothing. A limit that the model doesn't meet leads to the
+  // most similar candidate that does, and the stop that's left keeps its old limits. Any other
+  // change of limit is made at this stop. Either way, the stops ahead are dropped.
+  claim if move is :set_limit(bound, figure) {
+    if figure == left.limits.figure(bound) {
+      result and identical(self, before)
+    } else if figure is some(amount) and not Limit { bound, figure: amount }.is_met(left.model) {
+      request = Request.within(Limit { bound, figure: amount })
+      match request.closest(left.model, before.candidates(catalog)) {
+        none => not result
+        some(model) => result
+          and @position == before.position + 1
+          and @stops == before.walked() + [left.next(model, request)]
+      }
+    } else {
+      stop = Stop { ..left, limits: left.limits.changed(bound, figure) }
+      result and @position == before.position and @stops == before.stops[..@position] + [stop]
+    }
+  }
+
   // Any stop can be stepped to, and that changes none of them.
   claim if move is :step_to(position) {
     result == (0 <= position < before.stops.size)
@@ -160,6 +227,7 @@ pub fn Trail.make(edit self, move: Move, catalog: [Laptop]) -> Bool {
 
   match move {
     :ask(request) => @ask(request, catalog)
+    :set_limit(bound, figure) => @set_limit(bound, figure, catalog)
     :step_to(position) => @step_to(position)
     :toggle_hold(feature) => {
       @toggle_hold(feature)

@@ -1,5 +1,5 @@
 import ./catalog
-import ./plain { PlainTrail }
+import ./plain { PlainTrail, Snapshot }
 import ./presses { ModelId, Press, tour }
 import ./samples { brick, feather, middling, models, tiny, trim, twin }
 
@@ -45,6 +45,32 @@ test "the stops ahead are kept until something new is done" {
   expect not trail.step_to(2) and not trail.step_to(-1)
 }
 
+test "a limit stays where it's put, and one that the model breaks makes a stop" {
+  var trail = Trail(middling)
+  expect trail.set_limit(:most_price, 1100, models)
+  expect trail.stops.size == 1 and trail.candidates(models) == [tiny, twin, trim]
+  expect trail.set_limit(:most_weight, 1300, models)
+  expect trail.here().model == tiny and trail.candidates(models).is_empty()
+  expect trail.set_limit(:most_weight, 1400, models) and trail.candidates(models) == [trim]
+  expect trail.step_to(0) and trail.candidates(models) == [tiny, twin, trim]
+}
+
+test "the tightest figure comes from the candidates, or else from the model itself" {
+  var trail = Trail(middling)
+  expect trail.tightest(:most_weight, models) == 900
+  trail.toggle_hold(:price)
+  expect trail.tightest(:most_weight, models) == 1200
+  expect not trail.set_limit(:most_weight, 1190, models)
+  expect trail.set_limit(:most_weight, 1200, models)
+  expect trail.candidates(models).is_empty() and trail.tightest(:least_screen, models) == 120
+}
+
+fn as_stop(snapshot: Snapshot) -> Stop {
+  var set = Limits()
+  for bound, figure in snapshot.limits { set = set.changed(bound, figure) }
+  Stop { model: snapshot.model, request: snapshot.request, held: snapshot.holds(), limits: set }
+}
+
 fn compare_with_plain(first: Laptop, all: [Laptop], pressed: [Press]) {
   var trail = Trail(first), expected = PlainTrail(first, all)
   for press in pressed {
@@ -52,8 +78,7 @@ fn compare_with_plain(first: Laptop, all: [Laptop], pressed: [Press]) {
     expect trail.make(move, all) == expected.make(move)
     expect trail.position == expected.behind.size
     expect trail.here().model == expected.now.model
-    expect trail.stops
-      == expected.stops().map(it => Stop { model: it.model, request: it.request, held: it.holds() })
+    expect trail.stops == expected.stops().map(as_stop)
     expect trail.candidates(all) == expected.now.candidates()
   }
 }

@@ -1,8 +1,10 @@
 // How features, figures and requests are put into words.
 import ./dead_ends { DeadEnd }
 import ./laptop { Feature, Kind, Laptop }
+import ./limits { Bound, Limit }
 import ./requests { Request, Tradeoff }
 import ./tradeoffs { Pattern }
+import ./typing
 
 pub table title(feature: Feature) -> Str {
   :price   => "Price"
@@ -57,6 +59,29 @@ pub fn measure(feature: Feature, amount: Int) -> Text {
 }
 
 pub fn figure(model: Laptop, feature: Feature) -> Text { measure(feature, model.amount(feature)) }
+
+// A limit's figure stays in the unit that it's typed in, since 1100 GB is no round number of TB.
+pub fn limit_figure(limit: Limit) -> Text {
+  feature = limit.bound.feature
+  match feature {
+    :weight => "{typing.write(feature, limit.figure)} kg"
+    :battery => "{typing.write(feature, limit.figure)} h"
+    :storage => "{limit.figure} GB"
+    else => measure(feature, limit.figure)
+  }
+}
+
+// It names the feature where the unit doesn't, as in "8 GB of memory".
+fn quantity(limit: Limit) -> Text {
+  match limit.bound.feature {
+    :price | :weight => limit_figure(limit)
+    else => "{limit_figure(limit)} of {limit.bound.feature.name}"
+  }
+}
+
+pub fn side(bound: Bound) -> Text {
+  if bound.is_upper { "At most" } else { "At least" }
+}
 
 // What going from one model to another does to a feature, such as "100 g lighter".
 pub fn change(from: Laptop, to: Laptop, feature: Feature) -> Text {
@@ -119,6 +144,7 @@ pub fn asked(request: Request) -> Text {
     :better(feature) => wish(feature)
     :trade(tradeoff) => "{gains(tradeoff)}, but {drawback(tradeoff.loss)}"
     :model(_) => "Picked"
+    :within(limit) => "{side(limit.bound)} {quantity(limit)}"
   }
 }
 
