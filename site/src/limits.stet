@@ -13,6 +13,8 @@ pub table Bound | feature: Feature | is_upper: Bool {
   least_storage | :storage         | false
 }
 
+pub fn bounds_on(feature: Feature) -> List<Bound> { Bound.all.filter(it => it.feature == feature) }
+
 // `figure` is in the units of `Laptop.amount`, but may be far beyond any laptop's.
 pub data Limit { key bound: Bound, figure: Int }
 

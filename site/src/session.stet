@@ -4,6 +4,7 @@ import router
 import widgets/toasts
 import ./catalog
 import ./laptop { Laptop }
+import ./limits { Bound }
 import ./links
 import ./trail { Move, Trail }
 import ./words
@@ -101,12 +102,16 @@ pub fn make_and_show(move: Move) {
 pub fn start_over(first: Laptop) { replace_trail(Trail(first), "Your trail was cleared.") }
 
 fn replace_trail(take next: Trail, notice: Str) {
-  claim if old @trail.stops.size > 1 { offer_undo called }
+  claim (offer_undo called)
+    == (old @trail.stops.size > 1
+      or not (old @trail).here().held.is_empty()
+      or any bound: Bound { (old @trail).here().limits.figure(bound) is not none })
   claim before offer_undo(kept, _) { kept == old @trail }
 
   earlier = replace(edit @trail, next)
   update_address()
-  if earlier.stops.size > 1 or not earlier.here().held.is_empty() { offer_undo(earlier, notice) }
+  is_bare = earlier.here().held.is_empty() and earlier.here().limits.is_empty()
+  if earlier.stops.size > 1 or not is_bare { offer_undo(earlier, notice) }
 }
 
 // A task shows the offer. If `make` started `show_undo` itself, other moves could be made while

@@ -4,7 +4,7 @@ import ./laptop { Feature }
 const too_large = 10_000
 
 // How many decimals may be typed, and what 1 in the last of them is worth in `Laptop.amount`.
-table precision(feature: Feature) -> (Int, Int) {
+pub table precision(feature: Feature) -> (Int, Int) {
   :weight                                 => (2, 10)
   :battery                                => (1, 6)
   :screen                                 => (1, 1)

@@ -1,7 +1,7 @@
 // How features, figures and requests are put into words.
 import ./dead_ends { DeadEnd }
 import ./laptop { Feature, Kind, Laptop }
-import ./limits { Bound, Limit }
+import ./limits { Bound, Limit, Limits }
 import ./requests { Request, Tradeoff }
 import ./tradeoffs { Pattern }
 import ./typing
@@ -61,7 +61,7 @@ pub fn measure(feature: Feature, amount: Int) -> Text {
 pub fn figure(model: Laptop, feature: Feature) -> Text { measure(feature, model.amount(feature)) }
 
 // A limit's figure stays in the unit that it's typed in, since 1100 GB is no round number of TB.
-pub fn limit_figure(limit: Limit) -> Text {
+fn limit_figure(limit: Limit) -> Text {
   feature = limit.bound.feature
   match feature {
     :weight => "{typing.write(feature, limit.figure)} kg"
@@ -71,16 +71,39 @@ pub fn limit_figure(limit: Limit) -> Text {
   }
 }
 
-// It names the feature where the unit doesn't, as in "8 GB of memory".
-fn quantity(limit: Limit) -> Text {
-  match limit.bound.feature {
-    :price | :weight => limit_figure(limit)
-    else => "{limit_figure(limit)} of {limit.bound.feature.name}"
+fn side(bound: Bound) -> Text {
+  if bound.is_upper { "At most" } else { "At least" }
+}
+
+// What's shown beside a feature, such as "At most $1,200". It's none if there's no limit.
+pub fn limits_on(feature: Feature, set: Limits) -> Text? {
+  match limits.bounds_on(feature).filter_map(bound => set.get(bound)) {
+    [limit] => "{side(limit.bound)} {limit_figure(limit)}"
+    [least, most] => "{limit_figure(least)} to {limit_figure(most)}"
+    else => none
   }
 }
 
-pub fn side(bound: Bound) -> Text {
-  if bound.is_upper { "At most" } else { "At least" }
+pub fn field_label(bound: Bound) -> Text {
+  "{title(bound.feature)} {side(bound).lower_ascii()}, in {typed_unit(bound.feature)}"
+}
+
+table typed_unit(feature: Feature) -> Str {
+  :price              => "dollars"
+  :weight             => "kilograms"
+  :battery            => "hours"
+  :screen             => "inches"
+  :speed              => "points"
+  :memory or :storage => "GB"
+}
+
+pub fn how_to_type(feature: Feature) -> Text {
+  decimals = ["no decimals", "one decimal at most", "two decimals at most"]
+  "Type a number above 0 and below 10,000, with {decimals[typing.precision(feature).0]}."
+}
+
+pub fn too_tight(tightest: Limit) -> Text {
+  "Nothing in the running meets that. The tightest you can set is {limit_figure(tightest)}."
 }
 
 // What going from one model to another does to a feature, such as "100 g lighter".
@@ -144,7 +167,11 @@ pub fn asked(request: Request) -> Text {
     :better(feature) => wish(feature)
     :trade(tradeoff) => "{gains(tradeoff)}, but {drawback(tradeoff.loss)}"
     :model(_) => "Picked"
-    :within(limit) => "{side(limit.bound)} {quantity(limit)}"
+    :within(limit) => {
+      // The words wouldn't fit on a stop.
+      sign = if limit.bound.is_upper { "≤" } else { "≥" }
+      "{title(limit.bound.feature)} {sign} {limit_figure(limit)}"
+    }
   }
 }
 

@@ -69,14 +69,14 @@ test "a count names each gain and each loss, with the verb that it takes" {
 
 test "a stop is labeled with its limit, in the unit that was typed" {
   cases: List<(Bound, Int, Text)> = [
-    (:most_price, 1200, "At most $1,200"),
-    (:most_weight, 900, "At most 0.9 kg"),
-    (:least_battery, 498, "At least 8.3 h of battery"),
-    (:least_screen, 150, "At least 15\u{2033} of screen"),
-    (:most_screen, 133, "At most 13.3\u{2033} of screen"),
-    (:least_speed, 105, "At least 105 pts of speed"),
-    (:least_memory, 24, "At least 24 GB of memory"),
-    (:least_storage, 1100, "At least 1100 GB of storage"),
+    (:most_price, 1200, "Price ≤ $1,200"),
+    (:most_weight, 900, "Weight ≤ 0.9 kg"),
+    (:least_battery, 498, "Battery ≥ 8.3 h"),
+    (:least_screen, 150, "Screen ≥ 15\u{2033}"),
+    (:most_screen, 133, "Screen ≤ 13.3\u{2033}"),
+    (:least_speed, 105, "Speed ≥ 105 pts"),
+    (:least_memory, 24, "Memory ≥ 24 GB"),
+    (:least_storage, 1100, "Storage ≥ 1100 GB"),
   ]
   for (bound, amount, label) in cases {
     expect asked(:within(Limit { bound, figure: amount })) == label

@@ -1,19 +1,21 @@
 section { display: grid; gap: 0.45rem; align-content: space-between }
 
-.headings, .feature { display: grid; grid-template-columns: 6.6rem 6rem minmax(0, 1fr); gap: 0.6rem; align-items: center }
+.headings, .feature { display: grid; grid-template-columns: 6.6rem 6.5rem minmax(0, 1fr); gap: 0.2rem 0.6rem; align-items: center }
+.feature { grid-template-areas: "figure hold wish" "figure limit wish" }
 .over-wish { display: grid; grid-template-columns: 10.5rem 1fr; padding-inline-start: 1rem }
 
-.figure { display: grid; grid-template-columns: 1.9rem 1fr; align-items: center; line-height: 1.25 }
+.figure { grid-area: figure; display: grid; grid-template-columns: 1.9rem 1fr; align-items: center; line-height: 1.25 }
 .figure :global(svg) { grid-row: span 2; width: 1.25rem; height: 1.25rem; color: var(--muted-foreground) }
 .figure small { color: var(--muted-foreground) }
 .figure b { font-size: 1.15rem; font-variant-numeric: tabular-nums; white-space: nowrap }
 
-.hold { width: 5rem; border: 1px solid var(--rule); border-radius: 2rem; background: none; box-shadow: none; color: var(--muted-foreground) }
+.hold { grid-area: hold; align-self: end; border: 1px solid var(--rule); border-radius: 2rem; background: none; box-shadow: none; color: var(--muted-foreground) }
 .hold:hover { border-color: var(--foreground); color: var(--foreground) }
 .hold[aria-pressed="true"] { border-color: var(--foreground); background: var(--foreground); color: var(--paper) }
 
 /* There's room for two lines of costs, so that a button stays under the pointer between presses. */
 .wish {
+  grid-area: wish;
   display: grid;
   grid-template: "title catch arrow" "gain catch arrow" / 10rem minmax(0, 1fr) 1rem;
   gap: 0 0.5rem;
@@ -46,13 +48,11 @@ section { display: grid; gap: 0.45rem; align-content: space-between }
 
 @media (max-width: 46rem) {
   .headings { display: none }
-  .feature { grid-template-columns: 6.3rem minmax(0, 1fr); gap: 0.3rem 0.5rem }
+  .feature { grid-template: "figure wish" "hold wish" "limit wish" 1fr / 6.3rem minmax(0, 1fr); gap: 0.3rem 0.5rem }
   .figure { align-self: end; grid-template-columns: 1.6rem 1fr }
   .figure b { font-size: 1rem }
-  .hold { grid-row: 2; align-self: start; width: 100% }
 
   .wish {
-    grid-area: 1 / 2 / span 2;
     grid-template: "title arrow" auto "gain arrow" auto "catch catch" 1fr / minmax(0, 1fr) 1rem;
     min-height: 6.6rem;
     padding: 0.5rem 0.6rem;

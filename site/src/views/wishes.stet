@@ -7,6 +7,7 @@ import ../requests { Request }
 import ../session
 import ../words
 import ./costs { CostLegend, Costs }
+import ./limiter { Limiter }
 
 pub view Wishes() {
   <section aria-label="Requests">
@@ -19,6 +20,7 @@ pub view Wishes() {
       <div class="feature" id="feature-{feature.name}">
         <Figure feature={feature}/>
         <Hold feature={feature}/>
+        <Limiter feature={feature}/>
         <Wish feature={feature}/>
       </div>
     }

@@ -1,0 +1,138 @@
+import test_tabs { css, open_tab }
+import ../reading {
+  click_each, first_model, limits_shown, refusal, running, set_limit, shown_model,
+}
+
+with test_tabs
+
+test "a budget doesn't tighten as the price falls" {
+  tab = open_tab("/")
+  set_limit(tab, :most_price, "$1,200")
+  expect shown_model(tab) == first_model and tab.count(css(".stop")) == 1 and running(tab) == "136"
+  click_each(tab, ["Cheaper", "Cheaper"])
+  expect tab.texts(css("#current, #feature-price .figure b")) == ["Oddy Daybook 13 Mk 2", "$849"]
+  click_each(tab, ["Faster", "Faster"])
+  expect tab.texts(css("#current, #feature-price .figure b")) == ["Marlow Porch 14 Mk 3", "$999"]
+  expect limits_shown(tab) == ["At most $1,200"] and running(tab) == "132"
+}
+
+test "a limit that the model breaks makes a stop, and each stop keeps its own limits" {
+  tab = open_tab("/")
+  set_limit(tab, :most_weight, "1.2")
+  expect shown_model(tab) == "Sorrel Kite 13 Mk 2" and running(tab) == "54"
+  set_limit(tab, :most_price, "800")
+  expect shown_model(tab) == "Oddy Pebble 11 Mk 2" and running(tab) == "11"
+  expect tab.texts(css(".stop small")) == ["1. Start", "2. Weight ≤ 1.2 kg", "3. Price ≤ $800"]
+  expect tab.address() == "/?trail=43.weight-max-1_2.price-max-800"
+  before = tab.screen()
+  tab.reload()
+  expect tab.screen() == before and limits_shown(tab) == ["At most $800", "At most 1.2 kg"]
+  tab.click("Back")
+  expect running(tab) == "54" and limits_shown(tab) == ["At most 1.2 kg"]
+  tab.click("Back")
+  expect running(tab) == "299" and limits_shown(tab).is_empty()
+}
+
+test "a limit that nothing in the running meets is refused, with the tightest figure" {
+  tab = open_tab("/")
+  set_limit(tab, :most_price, "200")
+  expect refusal(tab) == "Nothing in the running meets that. The tightest you can set is $299."
+  expect tab.address() == "/" and running(tab) == "299"
+  tab.press("escape")
+  tab.click("Hold speed")
+  set_limit(tab, :most_price, "500")
+  expect refusal(tab).ends_with(" $699.") and tab.address() == "/?trail=43.hold-speed"
+  set_limit(tab, :most_price, "699")
+  expect shown_model(tab) == "Tuppence Plus 13 Mk 3" and running(tab) == "0"
+  expect tab.attribute("Hold speed", "aria-pressed") == "true"
+}
+
+test "what isn't a figure is refused beside its field, and changes nothing" {
+  set_time_limit(120s)
+  address = each("/?trail=43", "/?trail=43.price-max-9999.weight-max-9")
+  tab = open_tab(address)
+  for text in ["1,5", "1.234"] {
+    set_limit(tab, :most_weight, text)
+    expect refusal(tab) == "Type a number above 0 and below 10,000, with two decimals at most."
+    expect tab.count(css(".stop")) == 1 and running(tab) == "299" and tab.address() == address
+  }
+
+  tab.press("escape")
+  for text in ["0", "-5", "999.50", "10000", "cheap"] {
+    set_limit(tab, :most_price, text)
+    expect refusal(tab) == "Type a number above 0 and below 10,000, with no decimals."
+    expect tab.count(css(".stop")) == 1 and running(tab) == "299" and tab.address() == address
+  }
+}
+
+test "Start over clears a lone model's limit with an Undo, and an empty field removes it" {
+  tab = open_tab("/")
+  set_limit(tab, :least_battery, "8.5")
+  expect shown_model(tab) == first_model and running(tab) == "218"
+  click_each(tab, ["Start over", "Gaming laptop"])
+  expect limits_shown(tab).is_empty() and running(tab) == "299"
+  tab.click("Undo")
+  expect limits_shown(tab) == ["At least 8.5 h"] and running(tab) == "218"
+  tab.click("Limit battery")
+  expect tab.value("Battery at least, in hours") == "8.5"
+  set_limit(tab, :least_battery, "")
+  expect limits_shown(tab).is_empty() and running(tab) == "299"
+  click_each(tab, ["Start over", "Gaming laptop"])
+  expect not tab.is_visible("Undo")
+}
+
+test "the stops that a limit drops can be got back" {
+  address = "/?trail=43.weight.price.speed.at-0"
+  tab = open_tab(address)
+  set_limit(tab, :least_storage, "1000")
+  expect shown_model(tab) == "Halden Loaf 14 Mk 7"
+  expect tab.count(css(".stop")) == 2 and running(tab) == "123"
+  tab.click("Undo")
+  expect tab.address() == address and tab.count(css(".stop")) == 4 and limits_shown(tab).is_empty()
+}
+
+test "confirming what's already so keeps the stops ahead" {
+  address = "/?trail=43.weight-max-1_5.price.at-0"
+  tab = open_tab(address)
+  set_limit(tab, :most_weight, "1.50")
+  set_limit(tab, :most_price, "")
+  expect tab.address() == address and not tab.is_visible("Undo") and tab.count(css("form")) == 0
+}
+
+test "typing is no shortcut, and nothing applies until it's confirmed" {
+  (address, field) = ("/?trail=43.weight.price.at-1", "Price at most, in dollars")
+  tab = open_tab(address)
+  is_waiting = each(false, true)
+  if is_waiting { tab.press("h") }
+  tab.click("Limit price")
+  expect tab.is_focused(field)
+  for key in ["b", "f", "h", "1", "2"] { tab.press(key) }
+  tab.type(field, "1500")
+  for key in ["tab", "escape"] { tab.press(key) }
+
+  // After H, the first Escape only ends the wait.
+  if is_waiting { tab.press("escape") }
+  expect tab.address() == address
+  tab.click("Limit price")
+  expect tab.value(field) == ""
+  tab.type(field, "1500")
+  tab.click(css("form button"))
+  expect tab.address() == "/?trail=43.weight.price-max-1500" and tab.is_focused("Limit price")
+}
+
+test "confirming one of the screen's fields keeps what's typed in the other" {
+  tab = open_tab("/")
+  tab.click("Limit screen")
+  tab.type("Screen at least, in inches", "13.3")
+  set_limit(tab, :most_screen, "14")
+  expect limits_shown(tab) == ["At most 14\u{2033}"]
+  tab.press_in("Screen at least, in inches", "enter")
+  expect limits_shown(tab) == ["13.3\u{2033} to 14\u{2033}"] and tab.count(css("form")) == 0
+}
+
+test "an open field follows a step to another stop" {
+  tab = open_tab("/?trail=43.price-max-1200.price-max-800")
+  set_limit(tab, :most_price, "200")
+  tab.press_in(css("form button"), "b")
+  expect tab.value("Price at most, in dollars") == "1200" and refusal(tab) == ""
+}
