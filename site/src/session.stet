@@ -3,8 +3,8 @@ import browser
 import router
 import widgets/toasts
 import ./catalog
-import ./laptop { Laptop }
-import ./limits { Bound }
+import ./laptop { Feature, Laptop }
+import ./limits { Bound, Limits, is_eased }
 import ./links
 import ./trail { Move, Trail }
 import ./words
@@ -62,8 +62,16 @@ pub fn make(move: Move) {
 
   // A hold goes only if the person lets it go, or is told.
   claim after Trail.make(moved, _, _) returned _ {
-    (toasts.show called) == any feature in (old @trail).here().held {
+    (tell_of_holds called) == any feature in (old @trail).here().held {
       not moved.here().held.has(feature) and move != :toggle_hold(feature)
+    }
+  }
+
+  // Likewise, a limit goes or loosens only if the person changes it, or is told.
+  claim after Trail.make(moved, _, _) returned _ {
+    (tell_of_limits called) == any bound: Bound {
+      is_eased(bound, (old @trail).here().limits, moved.here().limits)
+        and not (move is :set_limit(changed, _) and changed == bound)
     }
   }
 
@@ -72,12 +80,26 @@ pub fn make(move: Move) {
   edit later = @trail
   if not later.make(move, catalog.models) { return }
   if not later.keeps_stops_ahead(earlier) { offer_undo(earlier, "The stops ahead were cleared.") }
-  released = earlier.here().held.filter(feature => not later.here().held.has(feature))
-  if move is :step_to(position) and not released.is_empty() {
-    toasts.show(words.not_held(position, released))
+  if move is :step_to(position) {
+    released = earlier.here().held.filter(feature => not later.here().held.has(feature))
+    if not released.is_empty() { tell_of_holds(position, released) }
+    eased = earlier.here().limits.eased_in(later.here().limits)
+    if not eased.is_empty() { tell_of_limits(position, eased, later.here().limits) }
   }
 
   update_address()
+}
+
+fn tell_of_holds(position: Int, released: [Feature]) {
+  claim toasts.show called
+
+  toasts.show(words.not_held(position, released))
+}
+
+fn tell_of_limits(position: Int, eased: [Bound], now: Limits) {
+  claim toasts.show called
+
+  toasts.show(words.eased(position, eased, now))
 }
 
 pub fn step_by(stops: Int) {

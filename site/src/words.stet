@@ -182,17 +182,37 @@ pub fn arrival(position: Int, request: Request) -> Text {
 
 // It has the stop's number, since a notice may still be showing after the next step.
 pub fn not_held(position: Int, features: [Feature]) -> Text {
-  var names = ""
-  for i, feature in features {
-    if i > 0 {
-      names += if i == features.size - 1 { " and " } else { ", " }
-    }
-
-    names += feature.name
-  }
-
+  names = in_a_list(features.map(feature => "{feature.name}"))
   verb = if features.size == 1 { "isn't" } else { "aren't" }
   "Stop {position + 1}: {names} {verb} held at this stop."
+}
+
+// The limits that a step has removed or loosened.
+pub fn eased(position: Int, bounds: [Bound], now: Limits) -> Text {
+  changes = bounds.map(bound => match now.get(bound) {
+    some(limit) => "{limit_name(bound)} is loosened to {limit_figure(limit)}"
+    none => "{limit_name(bound)} is off"
+  })
+
+  "Stop {position + 1}: {in_a_list(changes)} at this stop."
+}
+
+fn limit_name(bound: Bound) -> Text {
+  if bound.feature == :screen { return "the screen's “{side(bound).lower_ascii()}” limit" }
+  "the {bound.feature.name} limit"
+}
+
+fn in_a_list(items: [Text]) -> Text {
+  var text = ""
+  for i, item in items {
+    if i > 0 {
+      text += if i == items.size - 1 { " and " } else { ", " }
+    }
+
+    text += item
+  }
+
+  text
 }
 
 pub fn why_none(dead_end: DeadEnd) -> Text {

@@ -47,3 +47,27 @@ test "Back says that it has let go of a hold, and Forward brings it back with no
   expect tab.attribute("Hold weight", "aria-pressed") == "true"
   expect notices(tab) == [notice]
 }
+
+test "a step in either direction names just the limits that it removes or loosens" {
+  first = "price-max-1500.screen-min-14.screen-max-16.memory-min-8"
+  second = "hold-speed.price-max-1100.battery-min-5.screen-min-13.screen-max-none"
+  tab = open_tab("/?trail=43.{first}.weight.{second}")
+  tab.click("Back")
+
+  // The newest comes first.
+  expect notices(tab) == [
+    "Stop 1: the price limit is loosened to $1,500 and the battery limit is off at this stop.",
+    "Stop 1: speed isn't held at this stop.",
+  ]
+  tab.reload()
+  tab.click("Forward")
+  expect notices(tab) == [
+    "Stop 2: the screen's “at least” limit is loosened to 13\u{2033} and the screen's “at most” limit is off at this stop.",
+  ]
+}
+
+test "a step that only adds or tightens limits has no notice" {
+  tab = open_tab("/?trail=43.price-max-1200.price-max-800.memory-min-4.at-0")
+  tab.click("Forward")
+  expect notices(tab).is_empty()
+}

@@ -1,6 +1,6 @@
 import test_tabs { css, open_tab }
 import ../reading {
-  click_each, first_model, limits_shown, refusal, running, set_limit, shown_model,
+  click_each, first_model, limits_shown, notices, refusal, running, set_limit, shown_model,
 }
 
 with test_tabs
@@ -29,6 +29,7 @@ test "a limit that the model breaks makes a stop, and each stop keeps its own li
   expect tab.screen() == before and limits_shown(tab) == ["At most $800", "At most 1.2 kg"]
   tab.click("Back")
   expect running(tab) == "54" and limits_shown(tab) == ["At most 1.2 kg"]
+  expect notices(tab) == ["Stop 2: the price limit is off at this stop."]
   tab.click("Back")
   expect running(tab) == "299" and limits_shown(tab).is_empty()
 }
