@@ -10,7 +10,18 @@ test "the models that holds rule out are counted, apart from those on the trail"
   expect trail.make(:ask(:model(middling.id)), models)
   expect trail.make(:toggle_hold(:price), models)
   expect trail.make(:toggle_hold(:screen), models)
-  expect explain(trail, :weight, models) == some(:held_back(2))
+  expect explain(trail, :weight, models) == some(:held_back(2, :holds))
+}
+
+test "holds and limits are each blamed only if they rule out a better model" {
+  var trail = Trail(middling)
+  expect trail.make(:toggle_hold(:memory), models)
+  expect trail.make(:set_limit(:most_price, 1499), models)
+  expect explain(trail, :speed, models) == some(:held_back(1, :limits))
+  expect trail.make(:toggle_hold(:weight), models)
+  expect explain(trail, :speed, models) == some(:held_back(1, :both))
+  expect trail.make(:set_limit(:most_price, 1500), models)
+  expect explain(trail, :speed, models) == some(:held_back(1, :holds))
 }
 
 test "the only lighter model may be the one just left" {

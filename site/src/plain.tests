@@ -60,6 +60,14 @@ pub fn Snapshot.rise(self, other: Laptop, feature: Feature) -> Int {
 
 pub fn Snapshot.holds(self) -> List<Feature> { Feature.all.filter(feature => @held.has(feature)) }
 
+pub fn Snapshot.breaks_hold(self, other: Laptop) -> Bool {
+  @holds().any(feature => @rise(other, feature) < 0)
+}
+
+pub fn Snapshot.breaks_limit(self, other: Laptop) -> Bool {
+  @limits.any((bound, figure) => room(other, bound, figure) < 0)
+}
+
 pub fn Snapshot.candidates(self) -> List<Laptop> {
   var left = copy @unseen
   for feature in @held { left.retain(other => @rise(other, feature) >= 0) }

@@ -4,14 +4,16 @@ import random { Rng }
 import test_tabs { BrowserTab, css, open_tab, role, wait }
 import ./axes { Axis }
 import ./catalog
-import ./dead_ends { DeadEnd }
+import ./dead_ends { Blame, DeadEnd }
 import ./laptop { Feature, Laptop }
+import ./limits { Bound, Limit, Limits }
 import ./links
 import ./plain { PlainTrail, Snapshot }
 import ./presses { ModelId }
-import ./reading { click_each, notices, shown_model }
+import ./reading { click_each, limits_shown, notices, refusal, set_limit, shown_model }
 import ./requests { Request }
 import ./trail { Move }
+import ./typing
 import ./words
 
 with test_tabs
@@ -24,6 +26,8 @@ type Control =
   | wish_key(Feature)
   | hold(Feature)
   | hold_key(Feature)
+  | limit(bound: Bound, like: Int)
+  | unlimit(Int)
   | card(Int)
   | dot(Int)
   | row(Int)
@@ -55,6 +59,17 @@ fn use(tab: BrowserTab, trail: PlainTrail, control: Control) -> Move? {
       tab.press("h")
       tab.press("{Int(feature) + 1}")
       :toggle_hold(feature)
+    }
+    :limit(bound, like) => {
+      figure = Int(catalog.models[like].amount(bound.feature))
+      set_limit(tab, bound, typing.write(bound.feature, figure))
+      read_refusal(tab, trail.now, bound, figure)
+      :set_limit(bound, figure)
+    }
+    :unlimit(n) => {
+      bound = try choose(trail.now.limits.keys(), n)
+      set_limit(tab, bound, "")
+      :set_limit(bound, none)
     }
     :card(n) => {
       request = Request.trade((try choose(trail.now.cards(), n)).tradeoff)
@@ -106,6 +121,17 @@ fn use(tab: BrowserTab, trail: PlainTrail, control: Control) -> Move? {
   }
 }
 
+fn read_refusal(tab: BrowserTab, now: Snapshot, bound: Bound, figure: Int) {
+  reachable = [now.model] + now.candidates()
+  best = reachable.max_by(other => plain.room(other, bound, figure)) else panic("it has a model")
+  if plain.room(best, bound, figure) < 0 {
+    expect refusal(tab) == words.too_tight(Limit { bound, figure: best.amount(bound.feature) })
+    tab.press("escape")
+  }
+
+  expect tab.count(css("form")) == 0
+}
+
 fn choose<T: Copy + Owned>(choices: [T], n: Int) -> T? {
   if choices.is_empty() { none } else { choices[n % choices.size] }
 }
@@ -139,10 +165,13 @@ fn read_wish(tab: BrowserTab, now: Snapshot, feature: Feature) {
     expect tab.texts(css("{row} .gain")) == [words.change(now.model, model, feature)]
     read_costs(tab, row, now, [feature], model)
   } else {
-    unseen = now.unseen.count(other => now.rise(other, feature) > 0)
+    unseen = now.unseen.filter(other => now.rise(other, feature) > 0)
+    var blame = Blame.both
+    if not unseen.any(other => now.breaks_hold(other)) { blame = :limits }
+    if not unseen.any(other => now.breaks_limit(other)) { blame = :holds }
     is_beaten = catalog.models.any(other => now.rise(other, feature) > 0)
-    reason: DeadEnd = if unseen > 0 {
-      :held_back(unseen)
+    reason: DeadEnd = if unseen.size > 0 {
+      :held_back(unseen.size, blame)
     } else if is_beaten {
       :already_seen
     } else {
@@ -151,6 +180,12 @@ fn read_wish(tab: BrowserTab, now: Snapshot, feature: Feature) {
 
     expect tab.texts(css("{row} .catch")) == [words.why_none(reason)]
   }
+}
+
+fn read_limits(tab: BrowserTab, now: Snapshot) {
+  var set = Limits()
+  for bound, figure in now.limits { set = set.changed(bound, figure) }
+  expect limits_shown(tab) == Feature.all.filter_map(feature => words.limits_on(feature, set))
 }
 
 fn read_cards(tab: BrowserTab, now: Snapshot) {
@@ -221,7 +256,7 @@ fn read_comparison(tab: BrowserTab, trail: PlainTrail) {
 
 fn read_map(tab: BrowserTab, trail: PlainTrail) {
   now = trail.now
-  var ruled_out = catalog.models.filter(other => now.holds().any(held => now.rise(other, held) < 0))
+  var ruled_out = catalog.models.filter(other => now.breaks_hold(other) or now.breaks_limit(other))
   fitted = now.candidates() + trail.stops().map(stop => stop.model)
   for (side, feature) in [("across", Feature.price), ("up", Feature.weight)] {
     ticks = Axis(feature, fitted).ticks()
@@ -246,6 +281,9 @@ fn read_address(tab: BrowserTab, trail: PlainTrail) {
   expect linked.position == trail.behind.size
   expect linked.stops.map(stop => (stop.model.id, stop.held))
     == trail.stops().map(stop => (stop.model.id, stop.holds()))
+  for i, stop in trail.stops() {
+    expect Bound.all.all(bound => linked.stops[i].limits.figure(bound) == stop.limits.get(bound))
+  }
 }
 
 // No time passes in a walk, so an Undo stays until it's pressed or the page is reloaded.
@@ -264,6 +302,7 @@ fn walk(start: ModelId, controls: [Control]) {
 
     read_stage(tab, trail)
     for feature in Feature.all { read_wish(tab, trail.now, feature) }
+    read_limits(tab, trail.now)
     read_cards(tab, trail.now)
     read_footsteps(tab, trail)
     read_comparison(tab, trail)
@@ -283,6 +322,16 @@ test "the page agrees with the plain trail after each kind of control" {
   ])
 }
 
+test "the page agrees with the plain trail as limits come and go" {
+  set_time_limit(120s)
+
+  walk(each(43, 299), [
+    :limit(:most_price, 43), :limit(:most_screen, 56), :limit(:least_screen, 43), :hold(:speed),
+    :unlimit(1), :card(0), :back, :limit(:least_memory, 56), :row(1), :limit(:least_battery, 56),
+    :stop(0), :unlimit(0),
+  ])
+}
+
 test "a dot that lies under another leads to its own model" { walk(24, [:dot(9)]) }
 
 test "each control that drops stops offers an Undo that brings back the very same page" {
@@ -295,6 +344,8 @@ test "each control that drops stops offers an Undo that brings back the very sam
     :row(1),
     :hold(:price),
     :hold_key(:speed),
+    :limit(:most_price, 43),
+    :limit(:most_weight, 56),
   )
 
   // With one stop ahead, a request leaves the trail as long as it was.
@@ -338,6 +389,8 @@ fn random_control(edit rng: Rng) -> Control {
     :wish_key(feature),
     :hold(feature),
     :hold_key(feature),
+    :limit(Bound.all[n % Bound.all.size], n),
+    :unlimit(n),
     :card(n),
     :dot(n),
     :row(n),

@@ -1,5 +1,5 @@
 // How features, figures and requests are put into words.
-import ./dead_ends { DeadEnd }
+import ./dead_ends { Blame, DeadEnd }
 import ./laptop { Feature, Kind, Laptop }
 import ./limits { Bound, Limit, Limits }
 import ./requests { Request, Tradeoff }
@@ -218,7 +218,13 @@ fn in_a_list(items: [Text]) -> Text {
 pub fn why_none(dead_end: DeadEnd) -> Text {
   match dead_end {
     :unbeaten => "Nothing in the catalog beats it."
-    :held_back(count) => "What you're holding rules out {count.with_noun("model", "models")}."
+    :held_back(count, blame) => "{blamed(blame)} {count.with_noun("model", "models")}."
     :already_seen => "Only an earlier stop on your trail beats it."
   }
+}
+
+table blamed(blame: Blame) -> Str {
+  :holds  => "What you're holding rules out"
+  :limits => "Your limits rule out"
+  :both   => "Your holds and limits rule out"
 }

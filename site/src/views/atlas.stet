@@ -24,7 +24,7 @@ pub view Atlas() {
         <ul class="key end">
           <li class="of-trail">"Your trail"</li>
           <li class="of-candidates">"In the running"</li>
-          <li class="of-ruled-out">"Ruled out by a hold"</li>
+          <li class="of-ruled-out">"Ruled out by a hold or limit"</li>
         </ul>
       </div>
       <Zoomable label="Map of the catalog" most={4.0} class="frame">

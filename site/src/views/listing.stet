@@ -43,15 +43,22 @@ pub view Listing() {
   live rows = session.candidates.sorted_by(model => session.current.distance(model)).map(row_for)
   live table =
     data_table.table(@rows, row => "{row.id}", @columns, @query, on.query: @query = value)
+  live advice = if session.here.limits.is_empty() {
+    "Let go of a hold"
+  } else if session.here.held.is_empty() {
+    "Loosen a limit"
+  } else {
+    "Let go of a hold, loosen a limit"
+  }
 
   // `@table.show` would scroll to the list too, away from the button that was pressed.
   task return_to_first_page {
-    restart on session.current, session.here.held
+    restart on session.current, session.here.held, session.here.limits
 
     @query = @query.with_page(1)
   }
 
-  <DataTable table={@table} label="Models" empty="Nothing is left. Let go of a hold, or step back.">
+  <DataTable table={@table} label="Models" empty="Nothing is left. {@advice}, or step back.">
     view cell(row, field) {
       if Feature.from_name(field) is some(feature) {
         <Figure model={catalog.models[row.id]} feature={feature}/>

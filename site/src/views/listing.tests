@@ -1,5 +1,5 @@
 import test_tabs { BrowserTab, css, open_tab, role, wait }
-import ../reading { click_each, shown_model }
+import ../reading { click_each, set_limit, shown_model }
 
 with test_tabs
 
@@ -75,4 +75,23 @@ test "the list goes to its first page just when the model or the holds change, a
     expect tab.texts(css("tbody .link")).all(name => name.contains("Mk"))
     expect tab.texts(css("[aria-sort=ascending]")) == ["Speed"]
   }
+}
+
+test "a change of limit takes the list to its first page, and the same figure doesn't" {
+  set_time_limit(120s)
+  tab = open_tab("/")
+  tab.click("List")
+  for (text, page) in [("2000", "1"), ("$2,000", "2"), ("", "1")] {
+    tab.click("Page 2")
+    set_limit(tab, :most_price, text)
+    expect page_shown(tab) == page
+  }
+}
+
+test "an empty list mentions limits when there are any" {
+  tab = open_tab("/?trail=56.weight-max-0_85.battery-min-19.hold-price")
+  tab.click("List")
+  expect tab.is_visible("Nothing is left. Let go of a hold, loosen a limit, or step back.")
+  tab.click("Hold price")
+  expect tab.is_visible("Nothing is left. Loosen a limit, or step back.")
 }

@@ -15,7 +15,7 @@ pub view Remaining() {
     <hgroup>
       <h2 id="remaining-title">"Still in the running"</h2>
       <p>
-        "These are the models that you haven't been through, and that are no worse on anything you hold."
+        "These are the models that you haven't been through, that meet your limits, and that are no worse on anything you hold."
       </p>
     </hgroup>
     <div class="panel">
