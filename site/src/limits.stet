@@ -15,6 +15,11 @@ pub table Bound | feature: Feature | is_upper: Bool {
 
 pub fn bounds_on(feature: Feature) -> List<Bound> { Bound.all.filter(it => it.feature == feature) }
 
+// A hold keeps the screen from getting smaller, so it has nothing to do with its "at most".
+pub fn Bound.goes_with_hold(self, held: Feature) -> Bool {
+  @feature == held and self != :most_screen
+}
+
 // `figure` is in the units of `Laptop.amount`, but may be far beyond any laptop's.
 pub data Limit { key bound: Bound, figure: Int }
 

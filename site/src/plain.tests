@@ -100,6 +100,25 @@ pub fn Snapshot.answer(self, request: Request) -> Laptop? {
   best
 }
 
+fn Snapshot.let_go_for(edit self, bound: Bound) {
+  if bound != :most_screen { _ = @held.swap_remove(bound.feature) }
+}
+
+// Tries doing without each limit and its hold in turn.
+pub fn Snapshot.ways_out(self, feature: Feature) -> List<Limit> {
+  var ways = List<Limit>()
+  if not @matches(:better(feature)).is_empty() { return ways }
+  for bound in Bound.all {
+    var without = copy self
+    without.let_go_for(bound)
+    _ = without.limits.swap_remove(bound)
+    nearest = without.matches(:better(feature)).max_by(it => room(it, bound, 0)) else continue
+    ways.push(Limit { bound, figure: score(nearest, bound.feature).abs() })
+  }
+
+  ways
+}
+
 pub fn Snapshot.cards(self) -> List<Pattern> {
   candidates = @candidates()
   var found = List<(Pattern, Int)>()
@@ -159,6 +178,14 @@ pub fn PlainTrail.make(edit self, move: Move) -> Bool {
       must_leave = room(@now.model, bound, figure) < 0
       if must_leave and not @make(:ask(:within(Limit { bound, figure }))) { return false }
       @now.limits[bound] = figure
+      @ahead.clear()
+    }
+    :allow(way) => {
+      if room(@now.model, way.bound, way.figure) < 0 { return false }
+      @now.let_go_for(way.bound)
+      had = @now.limits.get(way.bound) else way.figure
+      is_looser = room(@now.model, way.bound, had) > room(@now.model, way.bound, way.figure)
+      @now.limits[way.bound] = if is_looser { had } else { way.figure }
       @ahead.clear()
     }
     :step_to(position) => {

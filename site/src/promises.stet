@@ -65,6 +65,7 @@ pub fn holding_protects(edit trail: Trail, feature: Feature, moves: [Move], cata
 
   for move in moves {
     if move is :step_to(_) or move == :toggle_hold(feature) { break }
+    if move is :allow(way) and way.bound.goes_with_hold(feature) { break }
     _ = trail.make(move, catalog)
   }
 }
@@ -105,7 +106,7 @@ pub fn wandering_restores(edit trail: Trail, moves: [Move], catalog: [Laptop]) {
     invariant home < trail.stops.size and trail.stops[..home + 1] == before.walked()
 
     if move is not :step_to(_) and trail.position < home { break }
-    if move is :toggle_hold(_) | :set_limit(_, _) and trail.position == home { break }
+    if move is :toggle_hold(_) | :set_limit(_, _) | :allow(_) and trail.position == home { break }
     _ = trail.make(move, catalog)
   }
 

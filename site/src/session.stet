@@ -63,7 +63,9 @@ pub fn make(move: Move) {
   // A hold goes only if the person lets it go, or is told.
   claim after Trail.make(moved, _, _) returned _ {
     (tell_of_holds called) == any feature in (old @trail).here().held {
-      not moved.here().held.has(feature) and move != :toggle_hold(feature)
+      not moved.here().held.has(feature)
+        and move != :toggle_hold(feature)
+        and not (move is :allow(way) and way.bound.goes_with_hold(feature))
     }
   }
 
@@ -72,6 +74,7 @@ pub fn make(move: Move) {
     (tell_of_limits called) == any bound: Bound {
       is_eased(bound, (old @trail).here().limits, moved.here().limits)
         and not (move is :set_limit(changed, _) and changed == bound)
+        and not (move is :allow(way) and way.bound == bound)
     }
   }
 

@@ -19,6 +19,12 @@ pub fn Stop.allows(self, other: Laptop) -> Bool {
   @holds_allow(other) and @limits.are_met(other)
 }
 
+// Whether a model is ruled out by this bound's limit, or by the hold that goes with it.
+pub fn Stop.blocks(self, bound: Bound, other: Laptop) -> Bool {
+  @limits.is_broken(bound, other)
+    or @held.any(feature => bound.goes_with_hold(feature) and @model.beats(other, feature))
+}
+
 // The stop that a request leads to.
 pub fn Stop.next(self, model: Laptop, request: Request) -> Stop {
   claim result.model == model and result.request == request and result.held == @held
@@ -146,6 +152,17 @@ fn Trail.set_limit(edit self, bound: Bound, figure: Int?, catalog: [Laptop]) -> 
   true
 }
 
+// Takes a way out of a dead end. Returns false if the model itself doesn't meet its figure.
+fn Trail.allow(edit self, way: Limit) -> Bool {
+  var stop = @here()
+  if not way.is_met(stop.model) { return false }
+  stop.held = stop.held.filter(feature => not way.bound.goes_with_hold(feature))
+  is_allowed = stop.limits.get(way.bound) is some(limit) and limit.allows(way.figure)
+  if not is_allowed { stop.limits = stop.limits.changed(way.bound, way.figure) }
+  self = Trail { stops: @stops[..@position] + [stop], position: @position }
+  true
+}
+
 // The tightest figure that a limit could be set to.
 pub fn Trail.tightest(self, bound: Bound, catalog: [Laptop]) -> Int {
   bound.tightest_met([@here().model] + @candidates(catalog)) else panic("the list isn't empty")
@@ -167,6 +184,7 @@ pub type Move =
   | ask(Request)
   | toggle_hold(Feature)
   | set_limit(bound: Bound, figure: Int?)
+  | allow(way: Limit)
   | step_to(position: Int)
 
 // Returns false, and changes nothing, if the move can't be made. Other files have no other way to
@@ -218,6 +236,20 @@ pub fn Trail.make(edit self, move: Move, catalog: [Laptop]) -> Bool {
     }
   }
 
+  // A way out lets go of its own hold, and sets its own limit unless that already allows the
+  // figure. The rest of the stop is left alone, and the stops ahead are dropped.
+  claim if move is :allow(way) { result == way.is_met(left.model) }
+  claim if move is :allow(way) and result {
+    is_allowed = left.limits.get(way.bound) is some(limit) and limit.allows(way.figure)
+    set = if is_allowed { left.limits } else { left.limits.changed(way.bound, way.figure) }
+    @position == before.position
+      and @stops == before.stops[..@position] + [Stop { ..left, held: @here().held, limits: set }]
+      and every feature: Feature {
+        @here().held.has(feature)
+          == (left.held.has(feature) and not way.bound.goes_with_hold(feature))
+      }
+  }
+
   // Any stop can be stepped to, and that changes none of them.
   claim if move is :step_to(position) {
     result == (0 <= position < before.stops.size)
@@ -228,6 +260,7 @@ pub fn Trail.make(edit self, move: Move, catalog: [Laptop]) -> Bool {
   match move {
     :ask(request) => @ask(request, catalog)
     :set_limit(bound, figure) => @set_limit(bound, figure, catalog)
+    :allow(way) => @allow(way)
     :step_to(position) => @step_to(position)
     :toggle_hold(feature) => {
       @toggle_hold(feature)
