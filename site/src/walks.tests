@@ -28,6 +28,7 @@ type Control =
   | hold_key(Feature)
   | limit(bound: Bound, like: Int)
   | unlimit(Int)
+  | way_out(Int)
   | card(Int)
   | dot(Int)
   | row(Int)
@@ -70,6 +71,12 @@ fn use(tab: BrowserTab, trail: PlainTrail, control: Control) -> Move? {
       bound = try choose(trail.now.limits.keys(), n)
       set_limit(tab, bound, "")
       :set_limit(bound, none)
+    }
+    :way_out(n) => {
+      feature = try choose(Feature.all.filter(it => not trail.now.ways_out(it).is_empty()), n)
+      way = try choose(trail.now.ways_out(feature), n)
+      tab.click(css("#feature-{feature.name} .way", text: words.allow(way)))
+      :allow(way)
     }
     :card(n) => {
       request = Request.trade((try choose(trail.now.cards(), n)).tradeoff)
@@ -161,6 +168,7 @@ fn read_wish(tab: BrowserTab, now: Snapshot, feature: Feature) {
   expect tab.has_text(css("{row} .hold"), "Held") == now.held.has(feature)
   expect tab.attribute(css("{row} .wish"), "aria-disabled") == "{answer is none}"
   expect tab.is_visible(css("{row} .none")) == (answer is none)
+  expect tab.texts(css("{row} .way")) == now.ways_out(feature).map(words.allow)
   if answer is some(model) {
     expect tab.texts(css("{row} .gain")) == [words.change(now.model, model, feature)]
     read_costs(tab, row, now, [feature], model)
@@ -179,6 +187,8 @@ fn read_wish(tab: BrowserTab, now: Snapshot, feature: Feature) {
     }
 
     expect tab.texts(css("{row} .catch")) == [words.why_none(reason)]
+    expect tab.is_visible(css("{row} .no-way"))
+      == (unseen.size > 0 and now.ways_out(feature).is_empty())
   }
 }
 
@@ -327,8 +337,8 @@ test "the page agrees with the plain trail as limits come and go" {
 
   walk(each(43, 299), [
     :limit(:most_price, 43), :limit(:most_screen, 56), :limit(:least_screen, 43), :hold(:speed),
-    :unlimit(1), :card(0), :back, :limit(:least_memory, 56), :row(1), :limit(:least_battery, 56),
-    :stop(0), :unlimit(0),
+    :way_out(1), :unlimit(1), :card(0), :back, :limit(:least_memory, 56), :row(1),
+    :limit(:least_battery, 56), :way_out(0), :stop(0), :unlimit(0),
   ])
 }
 
@@ -391,6 +401,7 @@ fn random_control(edit rng: Rng) -> Control {
     :hold_key(feature),
     :limit(Bound.all[n % Bound.all.size], n),
     :unlimit(n),
+    :way_out(n),
     :card(n),
     :dot(n),
     :row(n),

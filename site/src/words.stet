@@ -228,3 +228,12 @@ table blamed(blame: Blame) -> Str {
   :limits => "Your limits rule out"
   :both   => "Your holds and limits rule out"
 }
+
+// A way out names its feature where the unit doesn't.
+pub fn allow(way: Limit) -> Text {
+  match way.bound.feature {
+    :price | :weight => "Allow {limit_figure(way)}"
+    :screen => "Allow {limit_figure(way)} screens"
+    else => "Allow {limit_figure(way)} of {way.bound.feature.name}"
+  }
+}

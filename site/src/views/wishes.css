@@ -13,9 +13,10 @@ section { display: grid; gap: 0.45rem; align-content: space-between }
 .hold:hover { border-color: var(--foreground); color: var(--foreground) }
 .hold[aria-pressed="true"] { border-color: var(--foreground); background: var(--foreground); color: var(--paper) }
 
+.request { grid-area: wish; display: grid; grid-template-columns: minmax(0, 1fr) }
+
 /* There's room for two lines of costs, so that a button stays under the pointer between presses. */
 .wish {
-  grid-area: wish;
   display: grid;
   grid-template: "title catch arrow" "gain catch arrow" / 10rem minmax(0, 1fr) 1rem;
   gap: 0 0.5rem;
@@ -38,13 +39,24 @@ section { display: grid; gap: 0.45rem; align-content: space-between }
 .gain, .none { grid-area: gain; align-self: start; font-size: 0.82rem }
 .catch { grid-area: catch; font-size: 0.82rem }
 
-.wish[aria-disabled="true"] {
-  border: 1px dashed var(--rule);
+/* The ways out take the catch's place, so that the buttons below seldom have to move. */
+.stuck { grid-template-columns: 11.5rem minmax(0, 1fr); border-radius: var(--radius); outline: 1px dashed var(--rule); outline-offset: -1px }
+
+.stuck .wish {
+  grid-template: "title" "gain" / 1fr;
+  padding-inline-end: 0;
+  border-color: transparent;
   background: none;
   box-shadow: none;
   color: var(--muted-foreground);
   opacity: 1;
 }
+
+.dead-end { display: none }
+.stuck .dead-end { display: flex; flex-wrap: wrap; gap: 0.2rem; align-content: center; padding: 0.3rem 0.5rem 0.3rem 0; color: var(--muted-foreground); font-size: 0.82rem; line-height: 1.35 }
+.dead-end span { flex-basis: 100% }
+.way { padding-inline: 0.55rem; border: 1px solid var(--rule); border-radius: 1rem; background: var(--sheet); box-shadow: none; color: var(--gain); font-size: 0.78rem }
+.way:hover { border-color: var(--gain) }
 
 @media (max-width: 46rem) {
   .headings { display: none }
@@ -58,5 +70,8 @@ section { display: grid; gap: 0.45rem; align-content: space-between }
     padding: 0.5rem 0.6rem;
   }
 
-  .catch { align-self: start; margin-block-start: 0.2rem }
+  .wish .catch { align-self: start; margin-block-start: 0.2rem }
+  .stuck { grid-template: auto 1fr / minmax(0, 1fr); min-height: 6.6rem }
+  .stuck .wish { min-height: 0; padding-block-end: 0 }
+  .stuck .dead-end { align-content: start; padding: 0.1rem 0.6rem 0.5rem }
 }

@@ -3,6 +3,7 @@ import icons { Icon }
 import ../catalog
 import ../dead_ends
 import ../laptop { Feature }
+import ../limits { Limit }
 import ../requests { Request }
 import ../session
 import ../words
@@ -61,24 +62,48 @@ view Wish(feature: Feature) {
   live request = Request.better(feature)
   live offer = @request.offer(session.current, session.candidates)
 
-  // A button that was really disabled would lose the focus after the last press that works.
-  <button
-    class="wish"
-    aria-label={words.wish(feature)}
-    aria-describedby="outcome-{feature.name}"
-    aria-disabled={@offer is none}
-    on.click={session.make(:ask(@request))}
-  >
-    <strong>{words.wish(feature)}</strong>
-    <span class="outcome" id="outcome-{feature.name}">
-      if @offer is some(offer) {
-        <span class="gain">{words.change(session.current, offer.model, feature)}</span>
-        <span class="catch"><Costs offer={offer}/></span>
-        <Icon name={icons.arrow_right}/>
-      } else if dead_ends.explain(session.trail, feature, catalog.models) is some(dead_end) {
-        <span class="none">"There is none"</span>
-        <span class="catch">{words.why_none(dead_end)}</span>
-      }
-    </span>
-  </button>
+  <div class="request" class.stuck={@offer is none}>
+    // A button that was really disabled would lose the focus after the last press that works.
+    <button
+      class="wish"
+      id="wish-{feature.name}"
+      aria-label={words.wish(feature)}
+      aria-describedby="outcome-{feature.name} dead-end-{feature.name}"
+      aria-disabled={@offer is none}
+      on.click={session.make(:ask(@request))}
+    >
+      <strong>{words.wish(feature)}</strong>
+      <span class="outcome" id="outcome-{feature.name}">
+        if @offer is some(offer) {
+          <span class="gain">{words.change(session.current, offer.model, feature)}</span>
+          <span class="catch"><Costs offer={offer}/></span>
+          <Icon name={icons.arrow_right}/>
+        } else {
+          <span class="none">"There is none"</span>
+        }
+      </span>
+    </button>
+    <div class="dead-end" id="dead-end-{feature.name}">
+      if @offer is none { <DeadEnd feature={feature}/> }
+    </div>
+  </div>
+}
+
+view DeadEnd(feature: Feature) {
+  live dead_end = dead_ends.explain(session.trail, feature, catalog.models)
+  live ways = dead_ends.ways_out(session.trail, feature, catalog.models)
+
+  // The way out goes once it's taken, so the focus moves to the request that it has opened.
+  fn go(way: Limit) {
+    session.make(:allow(way))
+    Window.focus("wish-{feature.name}")
+  }
+
+  if @dead_end is some(dead_end) { <span class="catch">{words.why_none(dead_end)}</span> }
+  if @dead_end is some(:held_back(_, _)) and @ways.is_empty() {
+    <span class="no-way">"More than one thing would have to give."</span>
+  }
+  for way in @ways {
+    <button class="way small" on.click={go(way)}>{words.allow(way)}</button>
+  }
 }

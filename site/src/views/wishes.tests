@@ -1,5 +1,5 @@
-import test_tabs { css, open_tab }
-import ../reading { click_each, shown_model }
+import test_tabs { BrowserTab, css, open_tab }
+import ../reading { click_each, limits_shown, notices, refusal, running, set_limit, shown_model }
 
 with test_tabs
 
@@ -66,4 +66,86 @@ test "a dead end says why, and opens again when the holds are let go" {
   expect shown_model(tab) == "Tuppence Plus 14"
   click_each(tab, ["Hold price", "Hold screen", "Hold speed"])
   expect tab.count(css(".none")) == 0
+}
+
+fn dead_end(tab: BrowserTab, feature: Feature) -> List<Text> {
+  tab.texts(css("#dead-end-{feature.name} > *"))
+}
+
+fn take_way(tab: BrowserTab, feature: Feature, label: Str) {
+  tab.click(css("#feature-{feature.name} .way", text: label))
+}
+
+fn held(tab: BrowserTab) -> List<Text> {
+  tab.texts(css(".feature:has([aria-pressed=true]) .figure small"))
+}
+
+test "a button that limits leave with no answer counts the models, and offers ways out" {
+  tab = open_tab("/?trail=43.weight-max-1_2.price-max-800")
+  expect dead_end(tab, :speed) == ["Your limits rule out 229 models.", "Allow $949", "Allow 1.3 kg"]
+}
+
+const three_holds = "/?trail=43.hold-price.weight.weight.hold-battery.hold-speed"
+
+test "a way out turns a hold into a limit, and leaves the request to be made" {
+  tab = open_tab(three_holds)
+  expect dead_end(tab, :weight)
+    == ["What you're holding rules out 72 models.", "Allow $1,149", "Allow 105 pts of speed"]
+  take_way(tab, :weight, "Allow $1,149")
+  expect shown_model(tab) == "Halden Loaf 14 Mk 6" and held(tab) == ["Battery", "Speed"]
+  expect limits_shown(tab) == ["At most $1,149"] and running(tab) == "9"
+  expect notices(tab).is_empty() and tab.is_focused("Lighter")
+  tab.click("Lighter")
+  expect shown_model(tab) == "Sorrel Kite 13 Mk 2"
+}
+
+test "a way out keeps a limit that already allows its figure" {
+  tab = open_tab(three_holds)
+  set_limit(tab, :most_price, "1500")
+  expect dead_end(tab, :weight)[0] == "Your holds and limits rule out 72 models."
+  take_way(tab, :weight, "Allow $1,149")
+  expect limits_shown(tab) == ["At most $1,500"] and running(tab) == "28"
+}
+
+test "a dead end with no way out says that more than one thing would have to give" {
+  tab = open_tab("/?trail=15.hold-price.hold-weight")
+  expect dead_end(tab, :storage)
+    == ["What you're holding rules out 20 models.", "More than one thing would have to give."]
+  tab.visit("/?trail=56.hold-price")
+  expect dead_end(tab, :weight) == ["Nothing in the catalog beats it."]
+}
+
+test "the screen's upper limit gives way without its hold" {
+  tab = open_tab("/")
+  set_limit(tab, :most_screen, "13.3")
+  expect shown_model(tab) == "Sorrel Kite 13 Mk 2" and running(tab) == "76"
+  set_limit(tab, :least_screen, "15")
+  expect refusal(tab).ends_with(" 13.3\u{2033}.") and running(tab) == "76"
+  tab.press("escape")
+  tab.click("Hold screen")
+  expect dead_end(tab, :screen)[1..] == ["Allow 14\u{2033} screens"]
+  take_way(tab, :screen, "Allow 14\u{2033} screens")
+  expect held(tab) == ["Screen"] and limits_shown(tab) == ["At most 14\u{2033}"]
+  expect running(tab) == "108"
+  tab.click("Bigger screen")
+  expect shown_model(tab) == "Halden Loaf 14 Mk 6"
+}
+
+test "one Undo brings back the hold, the limit and the stops that a way out took" {
+  address = "{three_holds}.battery.at-2"
+  tab = open_tab(address)
+  take_way(tab, :weight, "Allow $1,149")
+  expect notices(tab) == ["The stops ahead were cleared."]
+  tab.click("Undo")
+  expect tab.address() == address
+}
+
+test "ways out and an open field fit a phone" {
+  tab = open_tab("/?trail=43.storage-min-1000.price-max-1100.hold-battery.hold-screen.hold-memory")
+  tab.resize(340, 740)
+  set_limit(tab, :least_storage, "9999")
+  expect tab.count(css(".way")) > 0 and not tab.overflows_horizontally(css("html"))
+  box = tab.bounding_box(css(".fields"))
+  expect box.x >= 0.0 and box.x + box.width <= 340.0
+  expect box.y >= 0.0 and box.y + box.height <= 740.0
 }
