@@ -45,6 +45,17 @@ pub table kind_title(kind: Kind) -> Str {
   :gaming     => "Gaming laptop"
 }
 
+// What a speed is good for.
+pub table Use | title: Str          | span: Str {
+  browsing    | "Browsing"          | "Below 70 pts"
+  office      | "Office work"       | "70 to 149 pts"
+  editing     | "Editing and games" | "150 pts and up"
+}
+
+pub fn use_for(points: Int) -> Use {
+  if points < 70 { :browsing } else if points < 150 { :office } else { :editing }
+}
+
 // An amount with its unit, such as "1.45 kg".
 pub fn measure(feature: Feature, amount: Int) -> Text {
   match feature {

@@ -82,3 +82,8 @@ test "a stop is labeled with its limit, in the unit that was typed" {
     expect asked(:within(Limit { bound, figure: amount })) == label
   }
 }
+
+test "a speed's use changes at 70 and at 150" {
+  expect [69, 70, 149, 150].map(points => "{use_for(points).title}")
+    == ["Browsing", "Office work", "Office work", "Editing and games"]
+}

@@ -21,3 +21,6 @@
 form { display: grid; grid-template-columns: minmax(0, 1fr) auto; gap: 0.2rem 0.5rem }
 form button { align-self: end }
 .refusal { grid-column: span 2; font-size: 0.82rem }
+
+.scale { display: grid; grid-template-columns: auto 1fr; gap: 0.1rem 1rem; margin: 0; font-size: 0.82rem }
+.scale > * { margin: 0 }

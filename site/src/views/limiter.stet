@@ -45,6 +45,14 @@ view Fields(feature: Feature) {
         on.accept={finish(bound)}
       />
     }
+    if feature == :speed {
+      <dl class="scale">
+        for use in words.Use.all {
+          <dt>{use.title}</dt>
+          <dd>{use.span}</dd>
+        }
+      </dl>
+    }
     <small class="muted">"Leave it empty for no limit."</small>
   </div>
 }

@@ -8,12 +8,13 @@ section { display: grid; gap: 0.45rem; align-content: space-between }
 .figure :global(svg) { grid-row: span 2; width: 1.25rem; height: 1.25rem; color: var(--muted-foreground) }
 .figure small { color: var(--muted-foreground) }
 .figure b { font-size: 1.15rem; font-variant-numeric: tabular-nums; white-space: nowrap }
+.use { grid-column: span 2; color: var(--muted-foreground); font-size: 0.72rem; white-space: nowrap }
 
 .hold { grid-area: hold; align-self: end; border: 1px solid var(--rule); border-radius: 2rem; background: none; box-shadow: none; color: var(--muted-foreground) }
 .hold:hover { border-color: var(--foreground); color: var(--foreground) }
 .hold[aria-pressed="true"] { border-color: var(--foreground); background: var(--foreground); color: var(--paper) }
 
-.request { grid-area: wish; display: grid; grid-template-columns: minmax(0, 1fr) }
+.request { grid-area: wish; align-self: stretch; display: grid; grid-template-columns: minmax(0, 1fr) }
 
 /* There's room for two lines of costs, so that a button stays under the pointer between presses. */
 .wish {

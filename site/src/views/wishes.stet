@@ -42,6 +42,9 @@ view Figure(feature: Feature) {
     }
     <small>{words.title(feature)}</small>
     <b>{words.figure(session.current, feature)}</b>
+    if feature == :speed {
+      <span class="use">{words.use_for(session.current.speed_points).title}</span>
+    }
   </div>
 }
 

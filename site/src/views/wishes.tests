@@ -149,3 +149,13 @@ test "ways out and an open field fit a phone" {
   expect box.x >= 0.0 and box.x + box.width <= 340.0
   expect box.y >= 0.0 and box.y + box.height <= 740.0
 }
+
+test "the speed says what it's good for, and its field has the scale" {
+  tab = open_tab("/")
+  expect tab.texts(css("#feature-speed .use")) == ["Office work"] and tab.count(css(".use")) == 1
+  tab.click("Limit speed")
+  expect tab.texts(css(".scale > *")).join(" | ")
+    == "Browsing | Below 70 pts | Office work | 70 to 149 pts | Editing and games | 150 pts and up"
+  set_limit(tab, :least_speed, "150")
+  expect tab.texts(css(".use")) == ["Editing and games"]
+}
