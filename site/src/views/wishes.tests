@@ -159,3 +159,20 @@ test "the speed says what it's good for, and its field has the scale" {
   set_limit(tab, :least_speed, "150")
   expect tab.texts(css(".use")) == ["Editing and games"]
 }
+
+test "a double click doesn't land on the way out or the request that has just appeared" {
+  (stuck, way) = (
+    "/?trail=43.weight-max-1_2.price-max-800.price-max-949.speed",
+    css("#feature-speed .way:first-of-type"),
+  )
+  tab = open_tab(stuck)
+  box = tab.bounding_box(way)
+  tab.double_click(way)
+  expect tab.count(css(".stop")) == 4 and tab.count(way) == 0
+
+  tab.visit("/?trail=43.weight-max-1_2.price-max-800.price-max-949")
+  button = tab.bounding_box("Faster")
+  tab.point_at("Faster", box.x + box.width / 2.0 - button.x, box.y + box.height / 2.0 - button.y)
+  tab.double_click("Faster")
+  expect tab.address() == stuck
+}
