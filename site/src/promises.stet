@@ -1,8 +1,10 @@
-// The brief's three promises, proved for every catalog and every trail. They're about `Trail.make`,
-// which is what the page calls. It calls nothing here.
+// The brief's three promises, and those about limits, proved for every catalog and every trail.
+// They're about `Trail.make`, which is what the page calls. It calls nothing here.
+import ./dead_ends
 import ./laptop { Feature, Laptop }
+import ./limits { Bound, Limit }
 import ./requests { Request, Tradeoff, makes_trade }
-import ./trail { Move, Trail }
+import ./trail { Move, Stop, Trail }
 
 // Asking for lighter gives a strictly lighter model, or says that no candidate is lighter, and
 // likewise for every other feature.
@@ -111,4 +113,70 @@ pub fn wandering_restores(edit trail: Trail, moves: [Move], catalog: [Laptop]) {
   }
 
   _ = trail.make(:step_to(home), catalog)
+}
+
+// However a trail was reached, the model shown and every candidate meet each of the stop's limits.
+pub proof fn limits_are_met(trail: Trail, limit: Limit, catalog: [Laptop]) {
+  require trail.here().limits.figure(limit.bound) == limit.figure
+  claim limit.is_met(trail.here().model)
+  claim every model in trail.candidates(catalog) { limit.is_met(model) }
+}
+
+// The harm that a budget is there to prevent: whatever a person asks for, holds or lets go, and
+// whichever other limits they change, it stays as they set it and they're shown nothing over it.
+pub fn limiting_protects(edit trail: Trail, limit: Limit, moves: [Move], catalog: [Laptop]) {
+  require trail.here().limits.figure(limit.bound) == limit.figure
+  claim trail.here().limits.figure(limit.bound) == limit.figure
+  claim limit.is_met(trail.here().model)
+
+  for move in moves {
+    if move is :step_to(_) { break }
+    if move is :set_limit(bound, _) and bound == limit.bound { break }
+    if move is :allow(other) | :ask(:within(other)) and other.bound == limit.bound { break }
+    _ = trail.make(move, catalog)
+  }
+}
+
+// A limit is accepted just when it's no tighter than the figure that a refusal gives. It makes no
+// held feature worse.
+pub fn limiting_is_fair(edit trail: Trail, limit: Limit, catalog: [Laptop]) -> Bool {
+  spec before = old trail
+  claim result == limit.allows(before.tightest(limit.bound, catalog))
+  claim result == (trail.here().limits.figure(limit.bound) == limit.figure)
+  claim trail.here().held == before.here().held
+  claim every held in before.here().held { not before.here().model.beats(trail.here().model, held) }
+
+  trail.make(:set_limit(limit.bound, limit.figure), catalog)
+}
+
+// After a way out its request has an answer. No answer is nearer than its figure, so a nearer
+// figure would have ruled them all out.
+pub fn way_out_opens(edit trail: Trail, feature: Feature, way: Limit, catalog: [Laptop]) -> Bool {
+  require dead_ends.ways_out(trail, feature, catalog).has(way)
+  spec shown = old trail.here().model
+  claim result and trail.here().model == shown
+  claim any model in trail.candidates(catalog) { model.beats(shown, feature) }
+  claim every model in trail.candidates(catalog) {
+    if model.beats(shown, feature) { not dead_ends.is_nearer(model, way) }
+  }
+
+  // The harm: what's meant to make room takes a model out of the running.
+  claim every model in (old trail).candidates(catalog) { trail.candidates(catalog).has(model) }
+
+  spec before = trail
+  is_made = trail.make(:allow(way), catalog)
+  prove is_made
+  prove every model: Laptop { trail.has_visited(model) == before.has_visited(model) }
+  prove every model: Laptop { is_let_in_rightly(model, way, before.here(), trail.here()) }
+  is_made
+}
+
+// A way out lets in every model with its figure that nothing else rules out, and none that
+// something else does. It rules out none that was allowed.
+spec fn is_let_in_rightly(model: Laptop, way: Limit, earlier: Stop, later: Stop) -> Bool {
+  is_clear = every other: Bound { other == way.bound or not earlier.blocks(other, model) }
+  (if is_clear and way.is_met(model) { later.allows(model) })
+    and (if later.allows(model) { is_clear })
+    and (if earlier.allows(model) { later.allows(model) })
+    and earlier.allows(model) == (is_clear and not earlier.blocks(way.bound, model))
 }

@@ -14,7 +14,7 @@ pub fn Stop.holds_allow(self, other: Laptop) -> Bool {
 }
 
 pub fn Stop.allows(self, other: Laptop) -> Bool {
-  claim result == (@holds_allow(other) and @limits.are_met(other))
+  claim result == every bound: Bound { not @blocks(bound, other) }
 
   @holds_allow(other) and @limits.are_met(other)
 }
