@@ -49,6 +49,16 @@ pub fn explain(trail: Trail, feature: Feature, catalog: [Laptop]) -> DeadEnd? {
   unseen = better.filter(model => not trail.has_visited(model))
   if unseen.is_empty() { return :already_seen }
   if unseen.any(model => here.allows(model)) { return none }
+  prove every model in catalog {
+    if is_wanted(model, trail, feature) { not here.allows(model) }
+  }
+
+  prove unseen.size == catalog.count(
+    model => model.beats(shown, feature)
+      and not trail.has_visited(model)
+      and not trail.here().allows(model)
+  )
+
   if unseen.all(model => here.limits.are_met(model)) { return :held_back(unseen.size, :holds) }
   if unseen.all(model => here.holds_allow(model)) { return :held_back(unseen.size, :limits) }
   :held_back(unseen.size, :both)
