@@ -1,5 +1,5 @@
 import test_tabs { css, open_tab, wait }
-import ./reading { click_each, first_model, shown_model }
+import ./reading { click_each, first_model, limits_shown, shown_model }
 
 with test_tabs
 
@@ -70,4 +70,24 @@ test "Undo brings back a trail through the whole catalog" {
   expect tab.count(css(".stop")) <= 2
   tab.click("Undo")
   expect tab.address() == address and tab.count(css(".stop")) == 300
+}
+
+test "a trail through the whole catalog keeps limits that all change at every stop" {
+  set_time_limit(120s)
+  stops = List.filled_by(300, id => {
+    (high, low) = (9999 - id, 1 + id % 2)
+    "{id}.price-max-{high}.weight-max-{high}_99.battery-min-0_{low}.screen-min-{low}"
+      + ".screen-max-{high}_9.speed-min-{low}.memory-min-{low}.storage-min-{low}"
+  })
+
+  address = "/?trail={stops.join(".")}.at-298"
+  tab = open_tab(address)
+  expect limits_shown(tab) == [
+    "At most $9,701", "At most 9701.99 kg", "At least 0.1 h", "1\u{2033} to 9701.9\u{2033}",
+    "At least 1 pts", "At least 1 GB", "At least 1 GB",
+  ]
+  tab.click("Hold price")
+  expect tab.count(css(".stop")) == 299
+  tab.click("Undo")
+  expect tab.address() == address
 }
