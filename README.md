@@ -15,6 +15,7 @@ A catalog of three hundred made-up laptops, which you browse by saying what's wr
 - **Take a way out** when holds or limits leave a button with no answer, such as "Allow 8 GB of memory".
 - **Make a trade.** Up to four cards show tradeoffs that are common among the remaining models, such as lighter with a smaller screen.
 - **Step back** to any stop on the trail, or compare the stops side by side.
+- **Start over** with another kind of laptop, or a surprise, and keep your limits. Clear everything drops them too.
 - **See what's left** on a map or in a list, and go straight to any of those models. Where several share a dot, pressing it lets you choose among them.
 
 The address holds the trail, so you can reload it or send it to a friend. The keys 1 to 7 ask, and B and F step back and forward. To hold, press H, with or without Shift, and then the number. The page shows that it's waiting, for as long as you like. Escape ends the wait, and so does any change to the trail or your place on it.
@@ -24,7 +25,7 @@ The address holds the trail, so you can reload it or send it to a friend. The ke
 - The *candidates*, or models "still in the running", are those that you haven't passed through, that are no worse on anything held, and that meet every limit. Requests go only to candidates, so they skip the models that you've passed through. Otherwise Lighter and Cheaper could bounce between the same two models. When there's none, the button says whether that's down to the catalog, your trail, or your holds, your limits or both.
 - A hold tightens at each step. If a held price drops from $1,049 to $849, it's then held at $849.
 - Stepping back restores the holds that you left that stop with, so a hold from later on doesn't prevent it. When a step in either direction lets go of any holds, a notice names them. The stops ahead are kept until you ask for something, or change a hold or a limit.
-- Starting over clears the trail, the holds and the limits. Undo is offered for ten seconds after that, and after anything else that drops stops. It brings back exactly the trail that you had, and can itself be undone. A request drops nothing if it finds no model, or makes the one stop ahead again just as it was. A lone model with no holds or limits doesn't count as a trail to lose, so replacing one offers no Undo.
+- Undo is offered for ten seconds after starting over or Clear everything, and after anything else that drops stops. It brings back exactly the trail that you had, and can itself be undone. A request drops nothing if it finds no model, or makes the one stop ahead again just as it was. A lone model with no holds or limits doesn't count as a trail to lose, so replacing one offers no Undo.
 - A bigger screen counts as better, since the brief gives a smaller one as a drawback.
 - "Most similar" is by the weighted, squared, relative differences of the seven features. A tie goes to the model that's first in the catalog.
 - A tradeoff is one or two gains and one loss. It's common if at least two candidates make it, and at least half of those that have its gains. When they compete for a card, it goes to the one that the most candidates make beyond what chance would give.
@@ -48,6 +49,14 @@ The address holds the trail, so you can reload it or send it to a friend. The ke
 - For these, a hold and its feature's limit count as one thing. The screen's hold goes with its "at least", and its "at most" stands alone.
 - When holds or limits leave a button with no answer, take the better models that you haven't passed through. For each thing that's all that rules some of them out, the button offers the nearest figure among those. The offers are in the features' order, with the screen's "at least" first. If there are none, it says that more than one thing would have to give.
 - Pressing one lets go of that hold, if any, and sets that limit to the figure, unless the limit there already allows it. That's one change, at this stop, and nothing else loosens. The request isn't made.
+
+### Starting over
+
+- Choosing a kind, or Surprise me, gives a trail of one stop, with no holds. It keeps all the limits of the stop that you were on, including any that a way out set, and no other stop's. The address has them, as in `?trail=121.price-max-1200`.
+- A kind starts at its most typical model. If that breaks a limit, it starts at the model of that kind that's most similar to it and meets them all. Surprise me picks at random among the other models that meet them all. The old trail's holds and stops rule nothing out.
+- If no model of that kind meets the limits, or no other model does for Surprise me, nothing changes, and a notice says why. No limit is dropped to make room, and no other kind is shown instead.
+- Clear everything gives a first visit's trail, with no holds or limits. Like the rest of the menu, it leaves the map's and the list's own settings alone.
+- Undo's notice reads "Your trail was cleared. Your limits are kept." if any are, and otherwise "Your trail was cleared."
 
 ## What's proved
 
