@@ -126,6 +126,8 @@ pub fn make_and_show(move: Move) {
 
 pub fn start_over(first: Laptop) { replace_trail(Trail(first), "Your trail was cleared.") }
 
+pub fn clear_everything() { replace_trail(Trail(catalog.most_typical), "Your trail was cleared.") }
+
 fn replace_trail(take next: Trail, notice: Str) {
   claim (offer_undo called)
     == (old @trail.stops.size > 1

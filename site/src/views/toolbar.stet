@@ -17,6 +17,7 @@ pub view StartOver() {
     <menus.MenuItem on.click={session.start_over(another_at_random())}>
       "Surprise me"
     </menus.MenuItem>
+    <menus.MenuItem on.click={session.clear_everything()}>"Clear everything"</menus.MenuItem>
   </menus.Menu>
 }
 

@@ -1,5 +1,5 @@
 import test_tabs { css, open_tab, wait }
-import ../reading { click_each, first_model, shown_model }
+import ../reading { click_each, first_model, limits_shown, notices, running, shown_model }
 
 with test_tabs
 
@@ -49,6 +49,34 @@ test "a surprise is another model" {
   click_each(tab, ["Start over", "Surprise me"])
   expect shown_model(tab) != first_model
   expect not tab.is_visible("Undo")
+}
+
+test "Clear everything gives what a first visit shows, and can be undone" {
+  address = "/?trail=43.hold-weight.price-max-2000.speed"
+  tab = open_tab(address)
+  before = tab.screen()
+  tab.click("Start over")
+  expect tab.texts(css("[role=menuitem]")).last() == "Clear everything"
+  tab.click("Clear everything")
+  expect tab.texts(css(".stop span")) == [first_model] and running(tab) == "299"
+  expect limits_shown(tab).is_empty() and tab.count(css(".hold[aria-pressed=true]")) == 0
+  expect notices(tab) == ["Your trail was cleared."] and tab.address() == "/?trail=43"
+  if each(true, false) {
+    tab.click("Undo")
+    wait(1m)
+    expect tab.address() == address and tab.screen() == before
+  } else {
+    // The notice goes first. A screen's first line is its address.
+    wait(1m)
+    expect tab.screen().lines()[1..] == open_tab("/", browser: "new").screen().lines()[1..]
+  }
+}
+
+test "Clear everything offers Undo unless it replaces a lone model with no holds or limits" {
+  moves = each("", ".hold-price", ".price-max-9000", ".weight.at-0")
+  tab = open_tab("/?trail=7{moves}")
+  click_each(tab, ["Start over", "Clear everything"])
+  expect shown_model(tab) == first_model and tab.is_visible("Undo") == (moves != "")
 }
 
 test "Copy link copies the whole address" {
