@@ -148,6 +148,20 @@ pub fn Snapshot.cards(self) -> List<Pattern> {
   cards.sorted_by(card => -card.payers)
 }
 
+pub fn Snapshot.surprises(self, catalog: [Laptop]) -> List<Laptop> {
+  catalog.filter(other => other.id != @model.id and not @breaks_limit(other))
+}
+
+// Tries the models in order of how like the typical one they are.
+pub fn Snapshot.start_like(self, typical: Laptop, catalog: [Laptop]) -> Laptop? {
+  same_kind = catalog.filter(other => other.kind == typical.kind)
+  for model in [typical] + same_kind.sorted_by(other => unlikeness(typical, other)) {
+    if not @breaks_limit(model) { return model }
+  }
+
+  none
+}
+
 // Like a browser, it has one stack for Back and another for Forward.
 pub data PlainTrail { behind: List<Snapshot>, now: Snapshot, ahead: List<Snapshot> }
 
@@ -155,6 +169,12 @@ pub fn PlainTrail.new(first: Laptop, catalog: [Laptop]) -> PlainTrail {
   unseen = catalog.filter(other => other.id != first.id)
   now = Snapshot { model: first, request: :model(first.id), held: Set(), unseen }
   PlainTrail { behind: [], now, ahead: [] }
+}
+
+pub fn PlainTrail.restarted_at(self, first: Laptop, catalog: [Laptop]) -> PlainTrail {
+  var fresh = PlainTrail(first, catalog)
+  fresh.now.limits = @now.limits
+  fresh
 }
 
 pub fn PlainTrail.stops(self) -> List<Snapshot> { @behind + [@now] + @ahead.reversed() }

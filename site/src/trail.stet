@@ -67,6 +67,15 @@ pub fn Trail.new(first: Laptop) -> Trail {
   Trail { stops: [stop], position: 0 }
 }
 
+// Returns a new trail that has the present stop's limits, and nothing else of this one's.
+pub fn Trail.restarted_at(self, first: Laptop) -> Trail {
+  require @here().limits.are_met(first)
+  claim result.stops.size == 1 and result.here().model == first and result.here().held.is_empty()
+  claim result.here().limits == @here().limits
+
+  Trail { stops: [Stop { ..Trail(first).here(), limits: @here().limits }], position: 0 }
+}
+
 pub fn Trail.here(self) -> Stop { @stops[@position] }
 
 // The stops from the first to the present one.
