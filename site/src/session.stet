@@ -6,6 +6,7 @@ import ./catalog
 import ./laptop { Feature, Laptop }
 import ./limits { Bound, Limits, is_eased }
 import ./links
+import ./starts
 import ./trail { Move, Trail }
 import ./words
 
@@ -124,9 +125,28 @@ pub fn make_and_show(move: Move) {
   Window.scroll_to("top")
 }
 
-pub fn start_over(first: Laptop) { replace_trail(Trail(first), "Your trail was cleared.") }
+pub fn start_with_kind(typical: Laptop) {
+  match starts.of_kind(typical, @here.limits, catalog.models) {
+    some(first) => start_over(first)
+    none => toasts.show(words.no_start(words.kind_title(typical.kind)), kind: :warning)
+  }
+}
 
-pub fn clear_everything() { replace_trail(Trail(catalog.most_typical), "Your trail was cleared.") }
+pub fn start_with_surprise() {
+  others = starts.surprises(@current, @here.limits, catalog.models)
+  if others.is_empty() {
+    toasts.show(words.no_start("other model"), kind: :warning)
+  } else {
+    start_over(others[Random.below(others.size)])
+  }
+}
+
+fn start_over(first: Laptop) {
+  next = @trail.restarted_at(first)
+  replace_trail(next, words.cleared(next.here().limits))
+}
+
+pub fn clear_everything() { replace_trail(Trail(catalog.most_typical), words.cleared(Limits())) }
 
 fn replace_trail(take next: Trail, notice: Str) {
   claim (offer_undo called)

@@ -226,6 +226,16 @@ fn in_a_list(items: [Text]) -> Text {
   text
 }
 
+pub fn cleared(kept: Limits) -> Text {
+  "Your trail was cleared.{if kept.is_empty() { "" } else { " Your limits are kept." }}"
+}
+
+// Why starting over with something, such as a gaming laptop, did nothing.
+pub fn no_start(wanted: Str) -> Text {
+  "No {wanted.lower_ascii()} meets your limits, so nothing has changed."
+    + " Loosen a limit, or choose Clear everything."
+}
+
 pub fn why_none(dead_end: DeadEnd) -> Text {
   match dead_end {
     :unbeaten => "Nothing in the catalog beats it."

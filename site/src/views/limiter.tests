@@ -66,11 +66,11 @@ test "what isn't a figure is refused beside its field, and changes nothing" {
   }
 }
 
-test "Start over clears a lone model's limit with an Undo, and an empty field removes it" {
+test "Clear everything clears a lone model's limit with an Undo, and an empty field removes it" {
   tab = open_tab("/")
   set_limit(tab, :least_battery, "8.5")
   expect shown_model(tab) == first_model and running(tab) == "218"
-  click_each(tab, ["Start over", "Gaming laptop"])
+  click_each(tab, ["Start over", "Clear everything"])
   expect limits_shown(tab).is_empty() and running(tab) == "299"
   tab.click("Undo")
   expect limits_shown(tab) == ["At least 8.5 h"] and running(tab) == "218"

@@ -2,7 +2,6 @@ import icons { Icon }
 import widgets/menus
 import widgets/toasts
 import ../catalog
-import ../laptop { Laptop }
 import ../session
 import ../words
 
@@ -10,20 +9,13 @@ pub view StartOver() {
   <menus.Menu class="ghost">
     view label() { <Icon name={icons.rotate_ccw}/> "Start over" }
     for model in catalog.typical_of_each_kind {
-      <menus.MenuItem on.click={session.start_over(model)}>
+      <menus.MenuItem on.click={session.start_with_kind(model)}>
         {words.kind_title(model.kind)}
       </menus.MenuItem>
     }
-    <menus.MenuItem on.click={session.start_over(another_at_random())}>
-      "Surprise me"
-    </menus.MenuItem>
+    <menus.MenuItem on.click={session.start_with_surprise()}>"Surprise me"</menus.MenuItem>
     <menus.MenuItem on.click={session.clear_everything()}>"Clear everything"</menus.MenuItem>
   </menus.Menu>
-}
-
-fn another_at_random() -> Laptop {
-  others = catalog.models.filter(model => model != session.current)
-  others[Random.below(others.size)]
 }
 
 pub view CopyLink() {
