@@ -16,7 +16,7 @@ pub view Stage() {
         <Changes from={previous} to={session.current}/>
       } else {
         <p class="muted">
-          "What's wrong with it? Press what you'd change, and you'll get the most similar model that's better on that point. Hold whatever you already like."
+          "What's wrong with it? Press what you'd change, and you'll get the most similar model that's better on that point. Hold whatever you already like. Set a limit, such as a budget."
         </p>
       }
     </div>

@@ -36,3 +36,8 @@ test "the strong and weak points are those of the present stop" {
   expect tab.texts(css(".points dd"))
     == ["Price beats 65% of models", "Battery trails 67% of models"]
 }
+
+test "the hint at the first stop speaks of limits too" {
+  tab = open_tab("/")
+  expect tab.texts(css(".caption .muted")).join("").ends_with(" Set a limit, such as a budget.")
+}
