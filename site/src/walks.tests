@@ -5,7 +5,7 @@ import test_tabs { BrowserTab, css, open_tab, role, wait }
 import ./axes { Axis }
 import ./catalog
 import ./dead_ends { Blame, DeadEnd }
-import ./laptop { Feature, Laptop }
+import ./laptop { Feature, Kind, Laptop }
 import ./limits { Bound, Limit, Limits }
 import ./links
 import ./plain { PlainTrail, Snapshot }
@@ -296,6 +296,17 @@ fn read_address(tab: BrowserTab, trail: PlainTrail) {
   }
 }
 
+fn read_page(tab: BrowserTab, trail: PlainTrail) {
+  read_stage(tab, trail)
+  for feature in Feature.all { read_wish(tab, trail.now, feature) }
+  read_limits(tab, trail.now)
+  read_cards(tab, trail.now)
+  read_footsteps(tab, trail)
+  read_comparison(tab, trail)
+  if tab.count(css(".atlas")) == 1 { read_map(tab, trail) } else { read_list(tab, trail.now) }
+  read_address(tab, trail)
+}
+
 // No time passes in a walk, so an Undo stays until it's pressed or the page is reloaded.
 fn undos(tab: BrowserTab) -> Int { tab.count(role(:button, "Undo")) }
 
@@ -310,14 +321,7 @@ fn walk(start: ModelId, controls: [Control]) {
       expect undos(tab) == earlier_undos + if is_cut { 1 } else { 0 }
     }
 
-    read_stage(tab, trail)
-    for feature in Feature.all { read_wish(tab, trail.now, feature) }
-    read_limits(tab, trail.now)
-    read_cards(tab, trail.now)
-    read_footsteps(tab, trail)
-    read_comparison(tab, trail)
-    if tab.count(css(".atlas")) == 1 { read_map(tab, trail) } else { read_list(tab, trail.now) }
-    read_address(tab, trail)
+    read_page(tab, trail)
   }
 }
 
@@ -367,6 +371,51 @@ test "each control that drops stops offers an Undo that brings back the very sam
   tab.click("Undo")
   expect tab.address() == address
   expect tab.texts(css("#stops, #remaining, .counter, .deals, .comparison")) == before
+}
+
+// Returns the trail that this should have left, or none if it should have changed nothing.
+fn start_over(tab: BrowserTab, trail: PlainTrail, item: Str) -> PlainTrail? {
+  click_each(tab, ["Start over", item])
+  if item == "Clear everything" { return PlainTrail(catalog.models[43], catalog.models) }
+  typical = catalog.typical_of_each_kind.first_where(it => words.kind_title(it.kind) == item)
+  first = match typical {
+    some(model) => try trail.now.start_like(model, catalog.models)
+    none => trail.now.surprises(catalog.models).first_where(it => it.name == shown_model(tab))
+      else panic("it isn't another model that meets the limits")
+  }
+
+  trail.restarted_at(first, catalog.models)
+}
+
+test "each way to start over agrees with the plain trail, and Undo brings back every stop" {
+  set_time_limit(120s)
+  tab = open_tab("/")
+  var trail = PlainTrail(catalog.most_typical, catalog.models)
+
+  // This ends at the second of three stops, each with its own holds and limits.
+  controls: List<Control> = [
+    :limit(:least_memory, 43), :hold(:battery), :wish(:speed), :limit(:most_price, 281),
+    :hold(:screen), :unlimit(0), :hold(:battery), :limit(:most_weight, 121), :wish(:price),
+    :stop(1),
+  ]
+  for control in controls {
+    if use(tab, trail, control) is some(move) { _ = trail.make(move) }
+  }
+
+  expect trail.behind.size == 1 and trail.ahead.size == 1
+  kinds = Kind.all.map(kind => "{words.kind_title(kind)}")
+  for item in kinds + ["Surprise me", "Clear everything"] {
+    // Earlier notices go first.
+    wait(1m)
+    fresh = start_over(tab, trail, item)
+    expect undos(tab) == if fresh is none { 0 } else { 1 }
+    if fresh is some(started) {
+      read_page(tab, started)
+      tab.click("Undo")
+    }
+
+    read_page(tab, trail)
+  }
 }
 
 test "however a step is made, a notice names just the holds that it lets go" {
