@@ -126,14 +126,29 @@ pub fn make_and_show(move: Move) {
 }
 
 pub fn start_with_kind(typical: Laptop) {
-  match starts.of_kind(typical, @here.limits, catalog.models) {
+  claim never uses replace_trail except [start_over]
+  claim before start_over(first) {
+    first == starts.of_kind(typical, (old @trail).here().limits, catalog.models)
+  }
+
+  claim (start_over called)
+    == (starts.of_kind(typical, (old @trail).here().limits, catalog.models) is not none)
+
+  match starts.of_kind(typical, @trail.here().limits, catalog.models) {
     some(first) => start_over(first)
     none => toasts.show(words.no_start(words.kind_title(typical.kind)), kind: :warning)
   }
 }
 
 pub fn start_with_surprise() {
-  others = starts.surprises(@current, @here.limits, catalog.models)
+  spec left = (old @trail).here()
+  claim never uses replace_trail except [start_over]
+  claim before start_over(first) { first != left.model and left.limits.are_met(first) }
+  claim (start_over called)
+    == any other in catalog.models { other != left.model and left.limits.are_met(other) }
+
+  stop = @trail.here()
+  others = starts.surprises(stop.model, stop.limits, catalog.models)
   if others.is_empty() {
     toasts.show(words.no_start("other model"), kind: :warning)
   } else {
@@ -142,11 +157,26 @@ pub fn start_with_surprise() {
 }
 
 fn start_over(first: Laptop) {
+  claim replace_trail.calls.size == 1
+  claim before replace_trail(next, _) {
+    next.stops.size == 1 and next.here().model == first and next.here().held.is_empty()
+  }
+
+  // The harm: a limit of the stop that's left is dropped or changed, or the model is past it.
+  claim before replace_trail(next, _) {
+    next.here().limits == (old @trail).here().limits and (old @trail).here().limits.are_met(first)
+  }
+
   next = @trail.restarted_at(first)
   replace_trail(next, words.cleared(next.here().limits))
 }
 
-pub fn clear_everything() { replace_trail(Trail(catalog.most_typical), words.cleared(Limits())) }
+pub fn clear_everything() {
+  claim replace_trail.calls.size == 1
+  claim before replace_trail(next, _) { next == Trail(catalog.most_typical) }
+
+  replace_trail(Trail(catalog.most_typical), words.cleared(Limits()))
+}
 
 fn replace_trail(take next: Trail, notice: Str) {
   claim (offer_undo called)
@@ -154,6 +184,7 @@ fn replace_trail(take next: Trail, notice: Str) {
       or not (old @trail).here().held.is_empty()
       or any bound: Bound { (old @trail).here().limits.figure(bound) is not none })
   claim before offer_undo(kept, _) { kept == old @trail }
+  claim before update_address() { @trail == next }
 
   earlier = replace(edit @trail, next)
   update_address()
