@@ -72,15 +72,20 @@ test "Undo brings back a trail through the whole catalog" {
   expect tab.address() == address and tab.count(css(".stop")) == 300
 }
 
-test "a trail through the whole catalog keeps limits that all change at every stop" {
-  set_time_limit(120s)
+// It goes through the whole catalog, with every limit changed at every stop.
+fn longest_address() -> Text {
   stops = List.filled_by(300, id => {
     (high, low) = (9999 - id, 1 + id % 2)
     "{id}.price-max-{high}.weight-max-{high}_99.battery-min-0_{low}.screen-min-{low}"
       + ".screen-max-{high}_9.speed-min-{low}.memory-min-{low}.storage-min-{low}"
   })
 
-  address = "/?trail={stops.join(".")}.at-298"
+  "/?trail={stops.join(".")}.at-298"
+}
+
+test "a trail through the whole catalog keeps limits that all change at every stop" {
+  set_time_limit(120s)
+  address = longest_address()
   tab = open_tab(address)
   expect limits_shown(tab) == [
     "At most $9,701", "At most 9701.99 kg", "At least 0.1 h", "1\u{2033} to 9701.9\u{2033}",
@@ -90,4 +95,15 @@ test "a trail through the whole catalog keeps limits that all change at every st
   expect tab.count(css(".stop")) == 299
   tab.click("Undo")
   expect tab.address() == address
+}
+
+test "starting over from that trail keeps all eight limits, and Undo brings it back" {
+  set_time_limit(120s)
+  tab = open_tab(longest_address())
+  click_each(tab, ["Start over", "Gaming laptop"])
+  expect tab.address()
+    == "/?trail=209.price-max-9701.weight-max-9701_99.battery-min-0_1.screen-min-1"
+      + ".screen-max-9701_9.speed-min-1.memory-min-1.storage-min-1"
+  tab.click("Undo")
+  expect tab.address() == longest_address()
 }
