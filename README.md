@@ -65,7 +65,7 @@ These hold for every catalog and every trail, for calls that return. A trail can
 1. Asking for lighter gives a strictly lighter model whenever a candidate is lighter. Otherwise it answers that there's none, and changes nothing. The same goes for every other feature. Likewise a trade gives a model with all of its gains and its loss, and picking a model goes to that one, whenever a candidate fits.
 2. A feature is no worse at the end of any stretch of the trail along which it was held. It stays held whatever you ask for, whichever limits you set, and whichever other holds you change or give up by a way out. Stepping to another stop isn't covered, since that brings back the stop's own model and holds.
 3. Coming back to a stop gives the same model, the same holds and limits, and the same candidates in the same order. That's so whatever you did in between, unless you asked for something or changed a hold or a limit at an earlier stop, or changed one at that stop.
-4. A request or a change of hold keeps the stops behind, and drops those ahead. You can step to any stop, and that changes none of them. A new trail has one stop, and no holds or limits.
+4. A request or a change of hold keeps the stops behind, and drops those ahead. You can step to any stop, and that changes none of them. A new trail has one stop and no holds. It has no limits either, unless it's made by starting over, when it has just those of the stop that was left.
 5. The candidates are exactly the models that you haven't passed through, that are no worse on anything held and that meet every limit, in the catalog's order.
 6. No candidate that meets a request is more similar than the one chosen, and a tie goes to the first. The measure of similarity itself is only tested.
 7. An offer names the model that its request leads to, and exactly the features that would get worse. One is marked unavoidable just when every candidate that has the request's gains is worse on it, whether or not that candidate has a trade's loss.
@@ -79,22 +79,24 @@ These hold for every catalog and every trail, for calls that return. A trail can
 These are proved of the page's own code in [session.stet](site/src/session.stet), assuming Stet's experimental model of a page.
 
 14. `make`, which the controls call, makes just the move that it's sent, once, from the page's trail and with the whole catalog. It rewrites the address if the move is made. Some controls call it through `step_by` or `make_and_show`, which pass on just their move. Only `make` and the reading of a link can make a move.
-15. `make` calls for an Undo just when a stop ahead isn't left as it was, and no model leaves the trail without one. Start over and Undo call for one just when they replace two stops or more, or one with a hold or a limit. Each is given exactly the trail that you had.
+15. `make` calls for an Undo just when a stop ahead isn't left as it was, and no model leaves the trail without one. Start over, Clear everything and Undo call for one just when they replace two stops or more, or one with a hold or a limit. Each is given exactly the trail that you had.
 16. `make` shows its notice about holds just when one goes that you didn't let go of yourself, and its notice about limits just when one that you didn't change goes or loosens. A way out counts as your own change to its hold and limit.
+17. Choosing a kind or Surprise me either leaves the trail alone, or replaces it with one that has one stop, no holds, and exactly the limits of the stop that you were on. Its model meets them all. Clear everything replaces it with the catalog's most typical model, and no holds or limits.
+18. A kind goes to the typical model that it's given if that meets the limits, and otherwise to a most similar one of that kind that does. Surprise me goes to another model. Each is refused just when there's no such model.
 
-The proofs stop there. None says which move a control sends, that the page keeps the trail that results, what the address or a notice then says, that an Undo that's called for is shown and works, which values a view passes to the rules, or what it draws.
+The proofs stop there. None says which move a control sends, that the page keeps the trail that results from a move, what the address or a notice then says, that an Undo that's called for is shown and works, which values a view passes to the rules, or what it draws.
 
 ## What's only tested
 
 - That each control makes the right move, and all that's drawn: the figures and their wording, the cards, the comparison, the map, the list, and the strong and weak points. Page tests read these back.
-- That Undo is shown and brings the trail back, and which model Start over goes to.
+- That Undo is shown and brings the trail back, which model is typical of each kind and of the catalog, and the notices about starting over.
 - How a typed figure is read or refused, what a field then says, and what a speed is good for.
 - Which holds and limits a notice names, the wait after H, the map's axes, and the list's return to its first page.
 - That the catalog has 300 different ids and names, with believable figures that can all be typed as limits. A pick goes by its id.
 - That a link reads back as the same trail, and is refused if a move in it can't be read or made. A link is read by making its moves again, so it can't break the rules above. But one that's cut short may still be read, as another trail. Changing the catalog or the measure of similarity would change where old links lead, so a test pins where three links lead from each model.
 - That nothing panics. An index, a sum or a figure's range is checked at run time wherever the compiler couldn't prove it safe.
 
-[plain.tests](site/src/plain.tests) is a plain version of the trail, the cards and the ways out, which calls none of the real code. Every kind of move is compared with it from each of the 300 models, and so are random sequences of moves, and catalogs full of ties. [walks.tests](site/src/walks.tests) presses the page's own controls, and compares what's shown with the plain version after each press.
+[plain.tests](site/src/plain.tests) is a plain version of the trail, the cards, the ways out and starting over, which calls none of the real code. Every kind of move is compared with it from each of the 300 models, and so are random sequences of moves, and catalogs full of ties. [walks.tests](site/src/walks.tests) presses the page's own controls, and compares what's shown with the plain version after each press.
 
 The page has been looked at only in Chromium, and hasn't been tried with a screen reader.
 

@@ -184,6 +184,9 @@ fn replace_trail(take next: Trail, notice: Str) {
       or not (old @trail).here().held.is_empty()
       or any bound: Bound { (old @trail).here().limits.figure(bound) is not none })
   claim before offer_undo(kept, _) { kept == old @trail }
+
+  // The address is rewritten, and by then the page has just the trail that it was given.
+  claim update_address called
   claim before update_address() { @trail == next }
 
   earlier = replace(edit @trail, next)
