@@ -60,40 +60,46 @@ The address holds the trail, so you can reload it or send it to a friend. The ke
 
 ## What's proved
 
-These hold for every catalog and every trail, for calls that return. A trail can be changed only by `Trail.make`, which is what the page calls, and 1 to 4 and 10 to 13 are about that. The first three are the brief's. They and the promises about limits are stated in [promises.stet](site/src/promises.stet).
+The proofs are about how each answer is worked out. That the page then keeps that answer and shows it is [only tested](#whats-only-tested). They also say nothing of a step that panics or never ends.
 
-1. Asking for lighter gives a strictly lighter model whenever a candidate is lighter. Otherwise it answers that there's none, and changes nothing. The same goes for every other feature. Likewise a trade gives a model with all of its gains and its loss, and picking a model goes to that one, whenever a candidate fits.
-2. A feature is no worse at the end of any stretch of the trail along which it was held. It stays held whatever you ask for, whichever limits you set, and whichever other holds you change or give up by a way out. Stepping to another stop isn't covered, since that brings back the stop's own model and holds.
-3. Coming back to a stop gives the same model, the same holds and limits, and the same candidates in the same order. That's so whatever you did in between, unless you asked for something or changed a hold or a limit at an earlier stop, or changed one at that stop.
-4. A request or a change of hold keeps the stops behind, and drops those ahead. You can step to any stop, and that changes none of them. A new trail has one stop and no holds. It has no limits either, unless it's made by starting over, when it has just those of the stop that was left.
+### The trail
+
+These hold for every catalog and every trail. They don't cover starting over, Clear everything or Undo, which replace the whole trail, with its holds and limits. The first three are the brief's promises, which are stated in [promises.stet](site/src/promises.stet) with those about limits.
+
+1. Asking for lighter gives a strictly lighter model whenever a candidate is lighter. Otherwise it answers that there's none, and changes nothing. The same goes for every other feature, for a trade, which gives all of its gains and its loss, and for picking a model.
+2. A held feature never gets worse from one stop to the next. It stays held until you let it go, take its way out or step to another stop, which has its own model and holds.
+3. Coming back to a stop gives the same model, holds and limits, and the same candidates in the same order. That lasts until you change a hold or a limit at that stop or an earlier one, or ask for something at an earlier one.
+4. A request or a change of hold keeps the stops behind, and drops those ahead. You can step to any stop, and that changes none of them.
 5. The candidates are exactly the models that you haven't passed through, that are no worse on anything held and that meet every limit, in the catalog's order.
-6. No candidate that meets a request is more similar than the one chosen, and a tie goes to the first. The measure of similarity itself is only tested.
-7. An offer names the model that its request leads to, and exactly the features that would get worse. One is marked unavoidable just when every candidate that has the request's gains is worse on it, whether or not that candidate has a trade's loss.
-8. Each card has one or two gains and one loss, and its two counts are true of the candidates. At least two of them make it, and at least half of those that have its gains. There are at most four cards, with the most common first, and no two have the same gains or the same loss. A common tradeoff is left out only if there are four cards, or one has the same gains or loss. So there's a card whenever any tradeoff is common. Which ones win when they compete is only tested.
-9. "Nothing in the catalog beats it" is the reason given just when that's so, and the trail is blamed only if every better model is on it. When holds or limits are blamed, the count is that of the better models, not yet passed through, that they rule out. Holds are named just when they rule out one of those, and so are limits.
-10. The model shown and every candidate meet all of that stop's limits, however you got there. A limit stays as you set it until you change it, take its way out or step to another stop.
-11. Setting or removing a limit stays at the stop, makes a new one or changes nothing, just as the rules above say. A figure is accepted just when it's no tighter than the one that's worked out for a refusal, and it never makes a held feature worse.
-12. At a dead end, a way out is found for just those holds and limits that are all that rules out some better model, with the nearest figure among those models. Taking one changes only its own hold and limit, as the rules say. Their order, and which hold goes with which limit, are only tested.
-13. After a way out, the same model is shown, its request has an answer, and no answer is nearer than its figure. Every model that was in the running still is.
+6. A request goes to the most similar candidate that meets it, and a tie goes to the first. The measure of similarity itself is only tested.
+7. A button's or a card's preview is of the model that you'd get, and has exactly the features that would get worse. A drawback is marked unavoidable just when every candidate with the same gains has it.
+8. Each card has one or two gains and one loss, true counts, and a tradeoff that's common by the rule above. There are at most four, with the most common first, and no two have the same gains or the same loss. A common tradeoff is left out only if there are four cards, or one has its gains or its loss. Which ones win when they compete is only tested.
+9. A button with no answer gives a true reason. It blames the catalog just when no model is better, and your trail only if every better model is on it. It blames holds, limits or both just when they rule out a better model that you haven't passed through, and it counts those models correctly.
+10. The model shown and every candidate meet all of that stop's limits. A limit stays as you set it until you change it, take its way out or step to another stop.
+11. Setting or removing a limit stays at the stop, makes a new one or changes nothing, as the rules above say. It never makes a held feature worse. The tightest figure that's worked out for a refusal would be accepted, as would any looser one, and no tighter one would.
+12. A way out is found for each hold or limit that's all that rules out some better model, and for no other. It has the nearest figure among those models, and changes only its own hold and limit. The ways' order, and which hold goes with which limit, are only tested.
+13. After a way out, the same model is shown and its button has an answer. No nearer figure would have let an answer in, and every model that was in the running still is.
 
-These are proved of the page's own code in [session.stet](site/src/session.stet), assuming Stet's experimental model of a page.
+### Notices, Undo and starting over
 
-14. `make`, which the controls call, makes just the move that it's sent, once, from the page's trail and with the whole catalog. It rewrites the address if the move is made. Some controls call it through `step_by` or `make_and_show`, which pass on just their move. Only `make` and the reading of a link can make a move.
-15. `make` calls for an Undo just when a stop ahead isn't left as it was, and no model leaves the trail without one. Start over, Clear everything and Undo call for one just when they replace two stops or more, or one with a hold or a limit. Each is given exactly the trail that you had.
-16. `make` shows its notice about holds just when one goes that you didn't let go of yourself, and its notice about limits just when one that you didn't change goes or loosens. A way out counts as your own change to its hold and limit.
-17. Choosing a kind or Surprise me either leaves the trail alone, or replaces it with one that has one stop, no holds, and exactly the limits of the stop that you were on. Its model meets them all. Clear everything replaces it with the catalog's most typical model, and no holds or limits.
-18. A kind goes to the typical model that it's given if that meets the limits, and otherwise to a most similar one of that kind that does. Surprise me goes to another model. Each is refused just when there's no such model.
+These are about the page's own code in [session.stet](site/src/session.stet), and assume Stet's experimental model of a page. A *move* is a request, a step, a way out, or a change of hold or limit.
 
-The proofs stop there. None says which move a control sends, that the page keeps the trail that results from a move, what the address or a notice then says, that an Undo that's called for is shown and works, which values a view passes to the rules, or what it draws.
+14. A move that a control sends is made once, unchanged, from your trail and with the whole catalog. If it succeeds, the address is rewritten. Only opening a link makes moves in any other way.
+15. A move asks for Undo to be offered just when it drops or changes a stop ahead, so no move takes a model off the trail without that. Starting over and Clear everything ask for it just when they replace two stops or more, or one with a hold or a limit. Each hands Undo exactly the trail that you had.
+16. A move gives a notice about holds just when one goes that you didn't let go of yourself. It gives one about limits just when one goes or loosens that you didn't change. A way out counts as your own change.
+17. The new trail that's made for a kind or Surprise me has one stop, no holds, and exactly the limits of the stop that you were on. Its model meets them all. The one that's made for Clear everything has one stop, with no holds or limits.
+18. A kind chooses its typical model if that meets the limits, and otherwise the most similar one of that kind that does. Surprise me chooses a model other than the one shown. Each comes up empty just when no such model meets the limits.
 
 ## What's only tested
 
-- That each control makes the right move, and all that's drawn: the figures and their wording, the cards, the comparison, the map, the list, and the strong and weak points. Page tests read these back.
-- That Undo is shown and brings the trail back, which model is typical of each kind and of the catalog, and the notices about starting over.
+- That the page keeps the trail that a move or starting over gives it, with its limits, and that a refused kind or Surprise me leaves your trail alone.
+- That each control sends the right move, that the views give the rules the right values, and all that's drawn: the figures and their wording, the cards, the comparison, the map, the list, and the strong and weak points. Page tests read these back.
+- That Undo is shown, brings the trail back and can itself be undone.
+- Which model is typical of each kind and of the catalog, and the notices about starting over.
 - How a typed figure is read or refused, what a field then says, and what a speed is good for.
 - Which holds and limits a notice names, the wait after H, the map's axes, and the list's return to its first page.
 - That the catalog has 300 different ids and names, with believable figures that can all be typed as limits. A pick goes by its id.
-- That a link reads back as the same trail, and is refused if a move in it can't be read or made. A link is read by making its moves again, so it can't break the rules above. But one that's cut short may still be read, as another trail. Changing the catalog or the measure of similarity would change where old links lead, so a test pins where three links lead from each model.
+- What the address says, that a link reads back as the same trail, and that it's refused if a move in it can't be read or made. A link is read by making its moves again, so it can't break the rules above. But one that's cut short may still be read, as another trail. Changing the catalog or the measure of similarity would change where old links lead, so a test pins where three links lead from each model.
 - That nothing panics. An index, a sum or a figure's range is checked at run time wherever the compiler couldn't prove it safe.
 
 [plain.tests](site/src/plain.tests) is a plain version of the trail, the cards, the ways out and starting over, which calls none of the real code. Every kind of move is compared with it from each of the 300 models, and so are random sequences of moves, and catalogs full of ties. [walks.tests](site/src/walks.tests) presses the page's own controls, and compares what's shown with the plain version after each press.
