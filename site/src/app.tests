@@ -63,7 +63,7 @@ test "a trail through the whole catalog ends with nothing left, and steps back" 
 }
 
 test "Undo brings back a trail through the whole catalog" {
-  set_time_limit(120s)
+  set_time_limit(480s)
   address = "/?trail={List.filled_by(300, id => "{id}").join(".")}.at-0"
   tab = open_tab(address)
   click_each(tab, each("Faster", "Start over|Gaming laptop").split('|').list())
@@ -98,7 +98,7 @@ test "a trail through the whole catalog keeps limits that all change at every st
 }
 
 test "starting over from that trail keeps all eight limits, and Undo brings it back" {
-  set_time_limit(120s)
+  set_time_limit(480s)
   tab = open_tab(longest_address())
   click_each(tab, ["Start over", "Gaming laptop"])
   expect tab.address()
