@@ -1,6 +1,6 @@
 import random
 import test_tabs { css, open_tab, role, wait }
-import ./reading { click_each, first_model, shown_model }
+import ./reading { click_each, first_model, limits_shown, notices, running, set_limit, shown_model }
 
 with test_tabs
 
@@ -17,6 +17,35 @@ test "a trail that Undo replaced can be got back" {
   wait(1s)
   tab.click("Undo")
   expect tab.address() == "/?trail=209.price.weight"
+}
+
+test "Undo names the hold and the budget that it takes away, and undoing that takes nothing" {
+  tab = open_tab("/?trail=43.weight")
+  click_each(tab, ["Start over", "Everyday laptop", "Hold weight"])
+  set_limit(tab, :most_price, "$1,000")
+  expect shown_model(tab) == "Halden Loaf 14 Mk 4" and running(tab) == "66"
+  tab.click("Undo")
+  wait(1s)
+  expect shown_model(tab) == "Halden Loaf 14 Mk 7" and running(tab) == "298"
+  expect limits_shown(tab).is_empty() and tab.count(css(".hold[aria-pressed=true]")) == 0
+  expect notices(tab) == ["Your other trail is back. Weight isn't held. The price limit is off."]
+  tab.click("Undo")
+  wait(1s)
+  expect shown_model(tab) == "Halden Loaf 14 Mk 4" and running(tab) == "66"
+  expect limits_shown(tab) == ["At most $1,000"]
+  expect tab.attribute("Hold weight", "aria-pressed") == "true"
+  expect notices(tab) == ["Your other trail is back."]
+}
+
+test "Undo names a limit that it loosens" {
+  tab = open_tab("/?trail=43.price-max-1500.weight")
+  click_each(tab, ["Start over", "Everyday laptop"])
+  set_limit(tab, :most_price, "$1,000")
+  expect running(tab) == "99"
+  tab.click("Undo")
+  wait(1s)
+  expect shown_model(tab) == "Halden Loaf 14 Mk 7" and running(tab) == "186"
+  expect notices(tab) == ["Your other trail is back. The price limit is loosened to $1,500."]
 }
 
 test "the stops ahead that a change of hold dropped can be got back" {
