@@ -192,9 +192,14 @@ fn read_wish(tab: BrowserTab, now: Snapshot, feature: Feature) {
   }
 }
 
-fn read_limits(tab: BrowserTab, now: Snapshot) {
+fn limits_of(now: Snapshot) -> Limits {
   var set = Limits()
   for bound, figure in now.limits { set = set.changed(bound, figure) }
+  set
+}
+
+fn read_limits(tab: BrowserTab, now: Snapshot) {
+  set = limits_of(now)
   expect limits_shown(tab) == Feature.all.filter_map(feature => words.limits_on(feature, set))
 }
 
@@ -439,6 +444,71 @@ test "however a step is made, a notice names just the holds that it lets go" {
     expect Feature.all.filter(feature => shown.join("").contains(feature.name)) == released
     wait(1m)
   }
+}
+
+// Each of two or three stops gets some holds and limits, and it may end with one of them ahead.
+fn wander(tab: BrowserTab, edit trail: PlainTrail, edit rng: Rng) {
+  var controls = List<Control>()
+  for stop in 0..rng.between(2, 3) {
+    if stop > 0 {
+      controls.push(:wish_key(Feature.all[rng.below(Feature.all.size)]))
+    }
+
+    controls.push(:hold_key(Feature.all[rng.below(Feature.all.size)]))
+    controls.push(:limit(Bound.all[rng.below(Bound.all.size)], rng.below(300)))
+
+    // A budget comes up often, so that it's loosened as well as removed.
+    controls.push(:limit(:most_price, rng.below(300)))
+  }
+
+  if rng.below(2) == 0 { controls.push(:back_key) }
+  for control in controls {
+    if use(tab, trail, control) is some(move) { _ = trail.make(move) }
+  }
+}
+
+// Presses the newest Undo, whose own notice should have a step's words for all that's lost.
+fn undo(tab: BrowserTab, left: Snapshot, reached: Snapshot) {
+  released = left.holds().filter(feature => not reached.held.has(feature))
+  eased = Bound.all.filter(bound => {
+    from = left.limits.get(bound) else return false
+    to = reached.limits.get(bound) else return true
+    plain.room(left.model, bound, to) > plain.room(left.model, bound, from)
+  })
+
+  var step_notices = List<Text>(), expected = "Your other trail is back."
+  if not released.is_empty() { step_notices.push(words.not_held(0, released)) }
+  if not eased.is_empty() { step_notices.push(words.eased(0, eased, limits_of(reached))) }
+  for notice in step_notices {
+    sentence = notice.replace("Stop 1: ", "").replace(" at this stop", "")
+    expected += " {sentence[..1].upper_ascii()}{sentence[1..]}"
+  }
+
+  for key in ["f8", "enter"] { tab.press(key) }
+  wait(500ms)
+  expect shown_model(tab) == reached.model.name and notices(tab)[0] == expected
+  read_limits(tab, reached)
+}
+
+test "whatever an Undo was offered for, its notice names just the holds and limits that are lost" {
+  set_time_limit(240s)
+  cause = each("Surprise me", "Clear everything", "Hold price")
+  var rng = random.new(cause.size + each(0, 100))
+  var trail = PlainTrail(catalog.most_typical, catalog.models)
+  tab = open_tab("/")
+  wander(tab, edit trail, edit rng)
+  if cause == "Hold price" and use(tab, trail, :stop(0)) is some(move) { _ = trail.make(move) }
+  earlier = copy trail
+  if cause == "Hold price" {
+    if use(tab, trail, :hold(:price)) is some(move) { _ = trail.make(move) }
+  } else {
+    trail = start_over(tab, trail, cause) else panic("another model meets the limits")
+  }
+
+  wander(tab, edit trail, edit rng)
+  expect undos(tab) == 1
+  undo(tab, trail.now, earlier.now)
+  undo(tab, earlier.now, trail.now)
 }
 
 fn random_control(edit rng: Rng) -> Control {
