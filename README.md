@@ -25,7 +25,7 @@ The address holds the trail, so you can reload it or send it to a friend. The ke
 - The *candidates*, or models "still in the running", are those that you haven't passed through, that are no worse on anything held, and that meet every limit. Requests go only to candidates, so they skip the models that you've passed through. Otherwise Lighter and Cheaper could bounce between the same two models. When there's none, the button says whether that's down to the catalog, your trail, or your holds, your limits or both.
 - A hold tightens at each step. If a held price drops from $1,049 to $849, it's then held at $849.
 - Stepping back restores the holds that you left that stop with, so a hold from later on doesn't prevent it. When a step in either direction lets go of any holds, a notice names them. The stops ahead are kept until you ask for something, or change a hold or a limit.
-- Undo is offered for ten seconds after starting over or Clear everything, and after anything else that drops stops. It brings back exactly the trail that you had, and can itself be undone. A request drops nothing if it finds no model, or makes the one stop ahead again just as it was. A lone model with no holds or limits doesn't count as a trail to lose, so replacing one offers no Undo.
+- Undo is offered for ten seconds after starting over or Clear everything, and after anything else that drops stops. It brings back exactly the trail that you had, and can itself be undone. Its notice compares the stop that you were on with the one that you return to, and names any holds that go, and then any limits that go or loosen. A request drops nothing if it finds no model, or makes the one stop ahead again just as it was. A lone model with no holds or limits doesn't count as a trail to lose, so replacing one offers no Undo.
 - A bigger screen counts as better, since the brief gives a smaller one as a drawback.
 - "Most similar" is by the weighted, squared, relative differences of the seven features. A tie goes to the model that's first in the catalog.
 - A tradeoff is one or two gains and one loss. It's common if at least two candidates make it, and at least half of those that have its gains. When they compete for a card, it goes to the one that the most candidates make beyond what chance would give.
@@ -56,7 +56,7 @@ The address holds the trail, so you can reload it or send it to a friend. The ke
 - A kind starts at its most typical model. If that breaks a limit, it starts at the model of that kind that's most similar to it and meets them all. Surprise me picks at random among the other models that meet them all. The old trail's holds and stops rule nothing out.
 - If no model of that kind meets the limits, or no other model does for Surprise me, nothing changes, and a notice says why. No limit is dropped to make room, and no other kind is shown instead.
 - Clear everything gives a first visit's trail, with no holds or limits. Like the rest of the menu, it leaves the map's and the list's own settings alone.
-- Undo's notice reads "Your trail was cleared. Your limits are kept." if any are, and otherwise "Your trail was cleared."
+- The notice that offers Undo reads "Your trail was cleared. Your limits are kept." if any are, and otherwise "Your trail was cleared."
 
 ## What's proved
 

@@ -85,7 +85,7 @@ pub fn make(move: Move) {
   if not later.make(move, catalog.models) { return }
   if not later.keeps_stops_ahead(earlier) { offer_undo(earlier, "The stops ahead were cleared.") }
   if move is :step_to(position) {
-    released = earlier.here().held.filter(feature => not later.here().held.has(feature))
+    released = earlier.here().released_at(later.here())
     if not released.is_empty() { tell_of_holds(position, released) }
     eased = earlier.here().limits.eased_in(later.here().limits)
     if not eased.is_empty() { tell_of_limits(position, eased, later.here().limits) }
@@ -210,7 +210,11 @@ task show_undos {
 action show_undo(undo: Undo) {
   overlap if running
 
-  if await toasts.show_with_button(undo.notice, "Undo") {
-    replace_trail(undo.earlier, "Your other trail is back.")
-  }
+  if await toasts.show_with_button(undo.notice, "Undo") { bring_back(undo.earlier) }
+}
+
+fn bring_back(earlier: Trail) {
+  (left, reached) = (@trail.here(), earlier.here())
+  eased = left.limits.eased_in(reached.limits)
+  replace_trail(earlier, words.undone(left.released_at(reached), eased, reached.limits))
 }

@@ -193,19 +193,37 @@ pub fn arrival(position: Int, request: Request) -> Text {
 
 // It has the stop's number, since a notice may still be showing after the next step.
 pub fn not_held(position: Int, features: [Feature]) -> Text {
-  names = in_a_list(features.map(feature => "{feature.name}"))
-  verb = if features.size == 1 { "isn't" } else { "aren't" }
-  "Stop {position + 1}: {names} {verb} held at this stop."
+  "Stop {position + 1}: {holds_lost(features)} at this stop."
 }
 
 // The limits that a step has removed or loosened.
 pub fn eased(position: Int, bounds: [Bound], now: Limits) -> Text {
+  "Stop {position + 1}: {limits_lost(bounds, now)} at this stop."
+}
+
+// Undo's own notice, with the holds that it has let go of and the limits that it has eased.
+pub fn undone(features: [Feature], bounds: [Bound], now: Limits) -> Text {
+  var text = "Your other trail is back."
+  if not features.is_empty() { text += " {sentence(holds_lost(features))}" }
+  if not bounds.is_empty() { text += " {sentence(limits_lost(bounds, now))}" }
+  text
+}
+
+fn sentence(clause: Str) -> Text { "{clause[..1].upper_ascii()}{clause[1..]}." }
+
+fn holds_lost(features: [Feature]) -> Text {
+  names = in_a_list(features.map(feature => "{feature.name}"))
+  verb = if features.size == 1 { "isn't" } else { "aren't" }
+  "{names} {verb} held"
+}
+
+fn limits_lost(bounds: [Bound], now: Limits) -> Text {
   changes = bounds.map(bound => match now.get(bound) {
     some(limit) => "{limit_name(bound)} is loosened to {limit_figure(limit)}"
     none => "{limit_name(bound)} is off"
   })
 
-  "Stop {position + 1}: {in_a_list(changes)} at this stop."
+  in_a_list(changes)
 }
 
 fn limit_name(bound: Bound) -> Text {

@@ -51,6 +51,14 @@ test "the holds that a step lets go are listed in a sentence" {
     == "Stop 5: price, speed and memory aren't held at this stop."
 }
 
+test "Undo's notice has a sentence for the holds, and then one for the limits" {
+  expect undone([:price, :speed], [], Limits())
+    == "Your other trail is back. Price and speed aren't held."
+  expect undone([:battery], [:least_screen, :least_memory], Limits().changed(:least_memory, 8))
+    == "Your other trail is back. Battery isn't held. The screen's “at least” limit is off"
+      + " and the memory limit is loosened to 8 GB."
+}
+
 test "a count names each gain and each loss, with the verb that it takes" {
   cases: List<(List<Feature>, Feature, Text)> = [
     ([:speed], :price, "are faster are also pricier"),
