@@ -1,8 +1,8 @@
 import random
-import test_tabs { css, open_tab, wait }
+import test_tabs { BrowserTab, css, open_tab, wait }
 import ../catalog
 import ../plain { PlainTrail }
-import ../reading { click_each, first_model, shown_model }
+import ../reading { click_each, first_model, running, shown_model }
 
 with test_tabs
 
@@ -56,6 +56,28 @@ test "after H and Escape, a number asks again" {
   for key in ["h", "escape", "1"] { tab.press(key) }
   expect shown_model(tab) == "Halden Loaf 14 Mk 6"
   expect tab.address() == "/?trail=43.price"
+}
+
+fn keep_down(tab: BrowserTab, key: Str, repeats: Int) {
+  tab.key_down(key)
+  for _ in 0..repeats { tab.key_repeat(key) }
+  tab.key_up(key)
+}
+
+test "a number that's kept down after H holds once, and asks only when it's pressed again" {
+  tab = open_tab("/?trail=43")
+  tab.press("h")
+  keep_down(tab, "2", 3)
+  expect tab.texts(css(".stop span")) == [first_model] and running(tab) == "125"
+  expect tab.attribute("Hold weight", "aria-pressed") == "true"
+  tab.press("2")
+  expect shown_model(tab) == "Halden Loaf 14 Mk 7" and running(tab) == "111"
+}
+
+test "a number that's kept down without H asks each time that it repeats" {
+  tab = open_tab("/?trail=43")
+  keep_down(tab, "2", 3)
+  expect tab.address() == "/?trail=43.weight.weight.weight.weight"
 }
 
 type Deed = h | shift_h | number | escape | other_key | pause | back | forward | wish | hold
