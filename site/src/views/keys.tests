@@ -114,11 +114,56 @@ test "a number holds just while the page shows that it's waiting, whatever came 
 
     if deed is :h | :shift_h { is_due = true }
     if deed == :escape or (move is some(made) and trail.make(made)) { is_due = false }
-    expect tab.is_visible(css(".waiting")) == is_due
-    expect shown_model(tab) == trail.now.model.name
-    expect tab.texts(css(".feature:has([aria-pressed=true]) .figure small"))
-      == trail.now.holds().map(held => "{words.title(held)}")
+    read_back(tab, trail, is_due)
   }
+}
+
+fn read_back(tab: BrowserTab, trail: PlainTrail, is_due: Bool) {
+  expect tab.is_visible(css(".waiting")) == is_due
+  expect shown_model(tab) == trail.now.model.name
+  expect tab.texts(css(".feature:has([aria-pressed=true]) .figure small"))
+    == trail.now.holds().map(held => "{words.title(held)}")
+}
+
+test "a press either changes one hold or makes requests, however the keys repeat and overlap" {
+  set_time_limit(240s)
+  var rng = random.new(each(0..4)), is_due = false
+  var trail = PlainTrail(catalog.most_typical, catalog.models)
+
+  // Each number that's down has whether it was pressed after H. With only three, they often recur.
+  var down = Map<Feature, Bool>(), features = Feature.all.map(it => it)
+  rng.shuffle(edit features)
+  tab = open_tab("/")
+  for _ in 0..40 {
+    feature = features[rng.below(3)]
+    key = "{Int(feature) + 1}"
+    var move: Move? = none
+    if rng.below(5) == 0 {
+      keep_down(tab, "h", rng.below(2))
+      is_due = true
+    } else if not down.has(feature) {
+      tab.key_down(key)
+      down[feature] = is_due
+      move = if is_due { :toggle_hold(feature) } else { :ask(:better(feature)) }
+    } else if rng.below(3) == 0 {
+      tab.key_up(key)
+      _ = down.swap_remove(feature)
+    } else {
+      tab.key_repeat(key)
+      if down.get(feature) == false and not is_due { move = :ask(:better(feature)) }
+    }
+
+    if move is some(made) and trail.make(made) { is_due = false }
+    read_back(tab, trail, is_due)
+  }
+}
+
+test "Enter that's kept down on a way out lets go of the hold, and doesn't make the request" {
+  tab = open_tab("/?trail=43.hold-price.weight.weight.hold-battery.hold-speed")
+  tab.focus(css("#feature-weight .way", text: "Allow $1,149"))
+  keep_down(tab, "enter", 3)
+  expect tab.attribute("Hold price", "aria-pressed") == "false" and tab.is_focused("Lighter")
+  expect shown_model(tab) == "Halden Loaf 14 Mk 6"
 }
 
 test "starting over ends the wait, and so does Undo" {
