@@ -14,6 +14,9 @@ type Shortcut = move(Move) | step_by(stops: Int) | wait_for_number
 var is_waiting = false
 var listener = shortcuts.Listener()
 
+// Whether each number's latest press changed a hold, by the key's code.
+var did_hold = Map<Text, Bool>()
+
 const asks = Feature.all.map(feature => Command {
   id: Shortcut.move(:ask(:better(feature))),
   label: words.wish(feature),
@@ -46,10 +49,22 @@ pub fn press(key: KeyEvent) {
   numbers = if @is_waiting { holds() } else { asks }
   shortcut = @listener.press(key, numbers + waits + steps) else return
   match shortcut {
-    :move(move) => session.make(move)
+    :move(move) => press_number(key, move)
     :step_by(stops) => session.step_by(stops)
     :wait_for_number => @is_waiting = true
   }
+}
+
+// A repeat never changes a hold, and asks only if its press began by asking.
+fn press_number(key: KeyEvent, move: Move) {
+  is_hold = move is :toggle_hold(_)
+  if not key.repeat {
+    @did_hold[key.code] = is_hold
+  } else if is_hold or @did_hold.get(key.code) == true {
+    return
+  }
+
+  session.make(move)
 }
 
 task end_wait_on_any_change {
