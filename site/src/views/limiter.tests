@@ -1,4 +1,4 @@
-import test_tabs { css, open_tab }
+import test_tabs { css, open_tab, wait }
 import ../reading {
   click_each, first_model, limits_shown, notices, refusal, running, set_limit, shown_model,
 }
@@ -46,6 +46,22 @@ test "a limit that nothing in the running meets is refused, with the tightest fi
   set_limit(tab, :most_price, "699")
   expect shown_model(tab) == "Tuppence Plus 13 Mk 3" and running(tab) == "0"
   expect tab.attribute("Hold speed", "aria-pressed") == "true"
+}
+
+test "a figure that every laptop meets is set, with a notice that it rules nothing out" {
+  tab = open_tab("/?trail=43")
+  set_limit(tab, :least_storage, "1")
+  expect limits_shown(tab) == ["At least 1 GB"] and running(tab) == "299"
+  expect notices(tab) == ["Every laptop meets “At least 1 GB”, so it rules nothing out."]
+  wait(1m)
+  set_limit(tab, :least_storage, "128")
+  expect notices(tab) == ["Every laptop meets “At least 128 GB”, so it rules nothing out."]
+  expect running(tab) == "299"
+  wait(1m)
+  set_limit(tab, :least_storage, "129")
+  expect notices(tab).is_empty() and running(tab) == "287"
+  set_limit(tab, :most_weight, "900")
+  expect notices(tab) == ["Every laptop meets “At most 900 kg”, so it rules nothing out."]
 }
 
 test "what isn't a figure is refused beside its field, and changes nothing" {
