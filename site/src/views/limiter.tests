@@ -1,4 +1,6 @@
 import test_tabs { css, open_tab, wait }
+import ../limits { Limits }
+import ../plain
 import ../reading {
   click_each, first_model, limits_shown, notices, refusal, running, set_limit, shown_model,
 }
@@ -62,6 +64,53 @@ test "a figure that every laptop meets is set, with a notice that it rules nothi
   expect notices(tab).is_empty() and running(tab) == "287"
   set_limit(tab, :most_weight, "900")
   expect notices(tab) == ["Every laptop meets “At most 900 kg”, so it rules nothing out."]
+}
+
+test "each field gives that notice just when the whole catalog meets its figure" {
+  set_time_limit(240s)
+  bound = Bound.all[each(0..8)]
+  worst = catalog.models.min_by(model => plain.room(model, bound, 0)) else panic("it has models")
+  (edge, step) = (Int(worst.amount(bound.feature)), typing.precision(bound.feature).1)
+
+  // The hold has already ruled out the worst models, which count all the same.
+  tab = open_tab("/?trail=43.hold-{bound.feature.name}")
+  for figure in [edge - step, edge + step, edge, edge] {
+    set_limit(tab, bound, typing.write(bound.feature, figure))
+    shown = words.limits_on(bound.feature, Limits().changed(bound, figure)) else panic("it's set")
+    expect limits_shown(tab) == [shown]
+    if catalog.models.all(model => plain.room(model, bound, figure) >= 0) {
+      expect notices(tab) == ["Every laptop meets “{shown}”, so it rules nothing out."]
+    } else {
+      expect notices(tab).is_empty()
+    }
+
+    wait(10s)
+  }
+
+  set_limit(tab, bound, "")
+  expect notices(tab).is_empty()
+}
+
+test "that notice names only the screen's field that was confirmed" {
+  tab = open_tab("/?trail=43.screen-min-14")
+  set_limit(tab, :most_screen, "38")
+  expect notices(tab) == ["Every laptop meets “At most 38\u{2033}”, so it rules nothing out."]
+}
+
+test "a link, a step, starting over, Undo and a way out bring such a limit without that notice" {
+  tab = open_tab("/?trail=43.weight-max-1200.storage-min-1")
+  expect limits_shown(tab) == ["At most 1200 kg", "At least 1 GB"] and running(tab) == "299"
+  click_each(tab, ["Lighter", "Back"])
+  expect notices(tab).is_empty()
+  click_each(tab, ["Start over", "Gaming laptop"])
+  expect notices(tab) == ["Your trail was cleared. Your limits are kept."]
+  tab.click("Undo")
+  wait(1s)
+  expect notices(tab) == ["Your other trail is back."]
+
+  tab.visit("/?trail=54.hold-memory")
+  tab.click(css("#feature-price .way", text: "Allow 4 GB of memory"))
+  expect limits_shown(tab) == ["At least 4 GB"] and notices(tab).is_empty()
 }
 
 test "what isn't a figure is refused beside its field, and changes nothing" {
