@@ -39,6 +39,7 @@ The address holds the trail, so you can reload it or send it to a friend. The ke
 
 - Price and weight can have an "at most", and battery, speed, memory and storage an "at least". The screen can have either or both. An equal figure meets a limit. A feature can have both a limit and a hold, and requests carry limits on unchanged.
 - A figure is above 0 and below 10,000: kilograms to two decimals at most, hours or inches to one, or whole dollars, points or GB. A price may have a "$" and a thousands comma. Spaces around it are ignored, and ".9" is 0.9. Anything else is refused beside the field. A limit is always shown in the unit that it's typed in, so 1 TB is 1024 GB.
+- Units aren't guessed, so a storage of 1 is 1 GB, and a weight of 900 is 900 kg. Whenever you confirm a figure that every model in the catalog meets, even one that's already set, it's accepted and a notice says that it rules nothing out. Only confirming a field gives that notice.
 - Enter or Set confirms a field, and leaving it doesn't. An empty field removes the limit. Confirming what's already so changes nothing, and keeps the stops ahead.
 - If the model shown meets a new limit, or you remove one, you stay at the stop. Otherwise you go to the most similar candidate that meets it. That's a new stop, labeled with the limit, and the one that you left keeps its old limits. If there's no such candidate, nothing changes, and you're told the tightest figure that would be accepted, which may be the shown model's own.
 - Stepping restores that stop's own limits, and a notice names any that it removes or loosens.

@@ -86,10 +86,12 @@ fn side(bound: Bound) -> Text {
   if bound.is_upper { "At most" } else { "At least" }
 }
 
+fn limit_label(limit: Limit) -> Text { "{side(limit.bound)} {limit_figure(limit)}" }
+
 // What's shown beside a feature, such as "At most $1,200". It's none if there's no limit.
 pub fn limits_on(feature: Feature, set: Limits) -> Text? {
   match limits.bounds_on(feature).filter_map(bound => set.get(bound)) {
-    [limit] => "{side(limit.bound)} {limit_figure(limit)}"
+    [limit] => limit_label(limit)
     [least, most] => "{limit_figure(least)} to {limit_figure(most)}"
     else => none
   }
@@ -115,6 +117,10 @@ pub fn how_to_type(feature: Feature) -> Text {
 
 pub fn too_tight(tightest: Limit) -> Text {
   "Nothing in the running meets that. The tightest you can set is {limit_figure(tightest)}."
+}
+
+pub fn too_loose(limit: Limit) -> Text {
+  "Every laptop meets “{limit_label(limit)}”, so it rules nothing out."
 }
 
 // What going from one model to another does to a feature, such as "100 g lighter".

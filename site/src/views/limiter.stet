@@ -1,6 +1,7 @@
 // A feature's limits, on a button that opens the fields to type them in.
 import icons { Icon }
 import widgets/menus
+import widgets/toasts
 import ../catalog
 import ../laptop { Feature }
 import ../limits { Bound, Limit }
@@ -66,8 +67,16 @@ fn confirm(bound: Bound, text: Str) -> Text? {
   figure = typing.read(bound.feature, text)
   if figure is none and not text.is_blank() { return words.how_to_type(bound.feature) }
   session.make(:set_limit(bound, figure))
-  if session.here.limits.figure(bound) == figure { return none }
-  words.too_tight(Limit { bound, figure: session.trail.tightest(bound, catalog.models) })
+  if session.here.limits.figure(bound) != figure {
+    return words.too_tight(Limit { bound, figure: session.trail.tightest(bound, catalog.models) })
+  }
+
+  // Such a figure may have been meant in another unit, as 1 for 1 TB is.
+  if session.here.limits.get(bound) is some(limit) and catalog.models.all(it => limit.is_met(it)) {
+    toasts.show(words.too_loose(limit))
+  }
+
+  none
 }
 
 view Field(bound: Bound, is_first: Bool, on.edit, on.accept) {
