@@ -20,6 +20,8 @@ pub fn limits_shown(tab: BrowserTab) -> List<Text> { tab.texts(css(".limiter.set
 
 pub fn refusal(tab: BrowserTab) -> Text { tab.texts(css(".refusal")).join("") }
 
+pub fn page_shown(tab: BrowserTab) -> Text { tab.texts(css("[role=tabpanel] [aria-current]")).join("") }
+
 // The field stays open if this is refused.
 pub fn set_limit(tab: BrowserTab, bound: Bound, text: Str) {
   field = words.field_label(bound)

@@ -1,5 +1,5 @@
 import test_tabs { BrowserTab, css, open_tab, role, wait }
-import ../reading { click_each, set_limit, shown_model }
+import ../reading { click_each, page_shown, set_limit, shown_model }
 
 with test_tabs
 
@@ -36,8 +36,6 @@ test "each column sorts by the feature that it shows" {
     }
   }
 }
-
-fn page_shown(tab: BrowserTab) -> Text { tab.texts(css("[role=tabpanel] [aria-current]")).join("") }
 
 test "a request takes the list back to its first page" {
   tab = open_tab("/")
