@@ -1,5 +1,8 @@
-import test_tabs { css, open_tab, role }
-import ../reading { click_each, page_shown }
+import random
+import test_tabs { BrowserTab, css, open_tab, role }
+import ../laptop { Feature }
+import ../reading { click_each, page_shown, set_limit }
+import ../words
 
 with test_tabs
 
@@ -23,4 +26,71 @@ test "the list keeps its page, until a request is made while the map is showing"
   expect page_shown(tab) == "3"
   click_each(tab, ["Map", "Lighter", "List"])
   expect page_shown(tab) == "1"
+}
+
+type Setting = search | sorting | column | rows_per_page | page
+
+fn change_setting(tab: BrowserTab, setting: Setting, feature: Feature) {
+  heading = role(:button, words.title(feature))
+  match setting {
+    :search => tab.type(css(search), ["Mk", "o", "1"][Int(feature) % 3])
+    :sorting => if tab.is_visible(heading) { tab.click(heading) }
+    :column => {
+      click_each(tab, ["Columns", role(:checkbox, words.title(feature))])
+      tab.press("escape")
+    }
+    :rows_per_page => tab.type("Rows per page", ["10", "50"][Int(feature) % 2])
+    :page => if tab.is_visible("Page 2") { tab.click("Page 2") }
+  }
+}
+
+type Deed = nothing | ask | ask_and_step_back | hold | limit | start_over
+
+fn change_trail(tab: BrowserTab, deed: Deed, feature: Feature) {
+  match deed {
+    :nothing => return
+    :ask => tab.click(words.wish(feature))
+    :ask_and_step_back => click_each(tab, ["Cheaper", "Back"])
+    :hold => tab.click("Hold {feature.name}")
+    :limit => set_limit(tab, :most_price, "{2500 + Int(feature)}")
+    :start_over => click_each(tab, ["Start over", "Clear everything"])
+  }
+}
+
+test "after any look at the map, the list is just like one that was never left" {
+  set_time_limit(240s)
+  var rng = random.new(each(0..2)), axes = (Feature.price, Feature.weight)
+  var settings = Setting.all.map(it => it), deeds = Deed.all.map(it => it)
+  rng.shuffle(edit settings)
+  rng.shuffle(edit deeds)
+  (staying, switching) = (open_tab("/?trail=43"), open_tab("/?trail=43"))
+  for tab in [staying, switching] { tab.click("List") }
+  for turn, deed in deeds {
+    feature = Feature.all[rng.below(Feature.all.size)]
+    for tab in [staying, switching] {
+      change_setting(tab, settings[turn % settings.size], feature)
+      change_setting(tab, :page, feature)
+    }
+
+    switching.click("Map")
+    for tab in [staying, switching] { change_trail(tab, deed, feature) }
+    expect switching.value("Across") == axes.0.name and switching.value("Up") == axes.1.name
+    axes = (feature, Feature.all[rng.below(Feature.all.size)])
+    switching.type("Across", axes.0.name)
+    switching.type("Up", axes.1.name)
+    switching.click("List")
+    expect switching.screen() == staying.screen()
+  }
+}
+
+test "a reload gives the map and the list their first settings" {
+  tab = open_tab("/?trail=43")
+  tab.type("Up", "battery")
+  tab.click("List")
+  first = tab.screen()
+  for setting in Setting.all { change_setting(tab, setting, :weight) }
+  tab.reload()
+  expect tab.value("Up") == "weight"
+  tab.click("List")
+  expect tab.screen() == first
 }
