@@ -31,7 +31,8 @@ The address holds the trail, so you can reload it or send it to a friend. The ke
 - A tradeoff is one or two gains and one loss. It's common if at least two candidates make it, and at least half of those that have its gains. When they compete for a card, it goes to the one that the most candidates make beyond what chance would give.
 - A card's count names its features, as in "152 of the 166 that are faster are also pricier". A card that leads to the same model as an earlier one says so, and names the first such card.
 - The map's axes fit the candidates and all of the trail's stops, including those ahead, with round ticks that suit the range. A ruled-out model that's beyond them isn't drawn.
-- The list goes back to its first page when the model shown, the holds or the limits change. It keeps its search and its sorting.
+- Until you reload, the map keeps its axes, and the list keeps its search, sorting, hidden columns, rows per page and page, whichever is showing. The map's zoom and picked dot last only while it shows.
+- The list goes back to its first page when the model shown, the holds or the limits change, even while the map is showing.
 - The shown model's speed is good for "Browsing" below 70 pts, "Office work" below 150, and otherwise "Editing and games".
 - A link that opens today must always open the same trail. Links have no checksum, so they can be written by hand, but `?trail=43.23` cut to `43.2` opens another laptop with no warning. So could any old link after a change to the catalog.
 

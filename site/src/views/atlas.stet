@@ -8,9 +8,11 @@ import ../words
 import ./portrait { Thumbnail }
 import ./stage { Changes }
 
+// These are outside the view, so that they last while the list is showing.
+var across = Feature.price
+var up = Feature.weight
+
 pub view Atlas() {
-  var across = Feature.price
-  var up = Feature.weight
   var picked_id: Int? = none
   live picked = session.candidates.first_where(model => model.id == @picked_id)
   live fitted = session.candidates + session.trail.stops.map(stop => stop.model)

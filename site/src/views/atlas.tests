@@ -166,18 +166,18 @@ test "a dot that two models share names them both" {
 
 test "a dot offers just the candidates that are at its place, on every pair of axes" {
   set_time_limit(120s)
-  across = Feature.all[each(0..7)]
-  var rng = random.new(Int(across))
+  bottom = Feature.all[each(0..7)]
+  var rng = random.new(Int(bottom))
   first = catalog.most_typical
   candidates = catalog.models.filter(model => model != first and model.dollars <= first.dollars)
   tab = open_tab("/")
   tab.click("Hold price")
-  tab.type("Across", across.name)
-  for up in Feature.all {
-    tab.type("Up", up.name)
+  tab.type("Across", bottom.name)
+  for side in Feature.all {
+    tab.type("Up", side.name)
     pressed = candidates[rng.below(candidates.size)]
     there = candidates.filter(
-      model => [across, up].all(feature => score(model, feature) == score(pressed, feature))
+      model => [bottom, side].all(feature => score(model, feature) == score(pressed, feature))
     )
     tab.fire_event(css("#dot-{pressed.id}"), "click")
     wanted = there[rng.below(there.size)]

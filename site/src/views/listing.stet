@@ -35,27 +35,30 @@ fn row_for(model: Laptop) -> Row {
   }
 }
 
+// These are outside the view, so that they last while the map is showing.
+var query = Query {}
+live choices = data_table.column_choices()
+
+// `table.show` would scroll to the list too, away from the button that was pressed.
+task return_to_first_page {
+  restart on session.current, session.here.held, session.here.limits
+
+  @query = @query.with_page(1)
+}
+
 pub view Listing() {
-  var query = Query {}
   live columns = [data_table.column("name", "Model")] + Feature.all.map(
     feature => data_table.column(feature.name, words.title(feature), searchable: false)
   )
   live rows = session.candidates.sorted_by(model => session.current.distance(model)).map(row_for)
   live table =
-    data_table.table(@rows, row => "{row.id}", @columns, @query, on.query: @query = value)
+    data_table.table(@rows, row => "{row.id}", @columns, @query, choices: @choices, on.query: @query = value)
   live advice = if session.here.limits.is_empty() {
     "Let go of a hold"
   } else if session.here.held.is_empty() {
     "Loosen a limit"
   } else {
     "Let go of a hold, loosen a limit"
-  }
-
-  // `@table.show` would scroll to the list too, away from the button that was pressed.
-  task return_to_first_page {
-    restart on session.current, session.here.held, session.here.limits
-
-    @query = @query.with_page(1)
   }
 
   <DataTable table={@table} label="Models" empty="Nothing is left. {@advice}, or step back.">
