@@ -57,6 +57,13 @@ test "a card's drawback is solid if every candidate with its gains has it" {
   expect tab.count(css("#deal-3 .cost")) == 4 and tab.count(css("#deal-3 .unavoidable")) == 4
 }
 
+test "a card tells a screen reader which of its drawbacks can't be avoided" {
+  tab = open_tab("/?trail=0")
+  id = tab.attribute("Faster and more memory, but pricier", "aria-describedby") else panic("no id")
+  expect tab.texts(css("#{id} .costs"))
+    == ["$250 more (unavoidable) 150 g heavier 0.7\u{2033} smaller"]
+}
+
 test "a card that leads to the same model as an earlier one says so" {
   tab = open_tab("/")
   expect tab.texts(css(".closest b"))[..2] == ["Halden Loaf 15", "Halden Loaf 15"]

@@ -39,6 +39,13 @@ test "a cost is marked once no match avoids it" {
     == ["1.7\u{2033} smaller", "256 GB less storage"]
 }
 
+test "a button tells a screen reader which of its costs can't be avoided" {
+  tab = open_tab("/?trail=43.hold-weight.price-max-2000.speed.battery")
+  expect tab.attribute("More memory", "aria-describedby") == "outcome-memory dead-end-memory"
+  expect tab.texts(css("#outcome-memory"))
+    == ["16 GB more memory $550 more (unavoidable) 2 h less battery 256 GB less storage"]
+}
+
 test "with the price held, no press of Lighter costs more" {
   tab = open_tab("/")
   tab.click("Hold price")
