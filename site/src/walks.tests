@@ -158,6 +158,16 @@ fn read_costs(tab: BrowserTab, within: Str, now: Snapshot, gains: [Feature], ans
   expect tab.texts(css("{within} .cost:not(.free)")) == changes(now, answer, costs)
   expect tab.texts(css("{within} .unavoidable")) == changes(now, answer, unavoidable)
   expect tab.is_visible(css("{within} .free")) == costs.is_empty()
+
+  // A screen reader is given only the words.
+  spoken = costs.map(feature => {
+    mark = if unavoidable.has(feature) { " (unavoidable)" } else { "" }
+    "{words.change(now.model, answer, feature)}{mark}"
+  })
+
+  if not costs.is_empty() {
+    expect tab.texts(css("{within} .costs")) == [spoken.join(" ")]
+  }
 }
 
 fn read_wish(tab: BrowserTab, now: Snapshot, feature: Feature) {
