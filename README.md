@@ -9,7 +9,7 @@ A catalog of three hundred made-up laptops, which you browse by saying what's wr
 
 ## Using it
 
-- **Ask** for cheaper, lighter, longer battery life, a bigger screen, faster, more memory or more storage. Each button shows beforehand what you'd gain and give up. Here and on the cards, a drawback is drawn solid just when no candidate gives the gains without it.
+- **Ask** for cheaper, lighter, longer battery life, a bigger screen, faster, more memory or more storage. Each button shows beforehand what you'd gain and give up. Here and on the cards, a drawback is drawn solid just when no candidate gives the gains without it, and a screen reader is given "(unavoidable)" after it.
 - **Hold** a feature that you like, and it won't get worse.
 - **Limit** a feature to a figure, such as a budget of $1,200. Unlike a hold, a limit stays where you put it.
 - **Take a way out** when holds or limits leave a button with no answer, such as "Allow 8 GB of memory".

@@ -10,6 +10,7 @@ pub view Costs(offer: Offer) {
       <span class="cost" class.unavoidable={cost.is_unavoidable}>
         {words.change(session.current, offer.model, cost.feature)}
       </span>
+      if cost.is_unavoidable { <span class="sr-only">"(unavoidable)"</span> }
     }
   </span>
 }
