@@ -77,11 +77,72 @@ async function checkMarks(tab, scheme) {
   }
 }
 
+// Each is a trail, and what to press there. Between them they show every part of the page.
+const screens = [
+  [link, ["#dot-6"]],
+  ["120.hold-price.weight.battery-for-speed.hold-screen.at-1", ["[role=tab]:last-of-type"]],
+  ["43.weight-max-1_2.price-max-800.hold-battery", ["nav button", "#feature-speed .limiter button"]],
+]
+
+// Ordinary colors tell the first of each pair from the second by its background.
+const states = [
+  [".cost.unavoidable", ".cost:not(.unavoidable)"],
+  [".stop[aria-current]", ".stop:not([aria-current])"],
+  [".heading.present", ".heading:not(.present)"],
+  [".hold[aria-pressed=true]", ".hold[aria-pressed=false]"],
+  [".bar span", ".deal"],
+]
+
+// The box of each text that's drawn, and isn't covered, disabled or part of a laptop's picture.
+function textBoxes() {
+  const found = [], texts = document.createTreeWalker(document.body, NodeFilter.SHOW_TEXT)
+  while (texts.nextNode()) {
+    const { currentNode: { data: text, parentElement: parent } } = texts, range = new Range()
+    range.selectNode(texts.currentNode)
+    const box = range.getBoundingClientRect()
+    const top = document.elementFromPoint(box.x + box.width / 2, box.y + box.height / 2)
+    const isDrawn = box.width > 0 && top?.contains(parent) && parent.checkVisibility()
+    if (isDrawn && text.trim() && !parent.closest(".sr-only, .scene, :disabled")) {
+      found.push({ ...box.toJSON(), text })
+    }
+  }
+
+  return found
+}
+
+async function checkScreen(tab, scheme, trail, presses) {
+  await tab.visit(trail)
+  for (const selector of presses) {
+    await tab.run(async selector => {
+      document.querySelector(selector).dispatchEvent(new MouseEvent("click", { bubbles: true }))
+      await new Promise(requestAnimationFrame)
+    }, selector)
+  }
+
+  const look = await takePicture(tab), texts = await tab.run(textBoxes)
+  expect(texts.length > 100, `${trail} has its texts`)
+  for (const box of texts) {
+    const { fill, ink } = await look(box)
+    expect(contrast(fill, ink) >= 4.5, `${scheme}: "${box.text}" can be read at ${trail}`)
+  }
+
+  for (const [marked, plain] of states) {
+    const [ones, others] = await Promise.all([marked, plain].map(
+      async selector => Promise.all((await boxes(tab, selector)).map(look)),
+    ))
+    expect(
+      ones.every(one => others.every(other => contrast(one.fill, other.fill) >= 3)),
+      `${scheme}: each ${marked} stands out at ${trail}`,
+    )
+  }
+}
+
 await withTab(async tab => {
   await setColors(tab, "light", false)
   await checkDescriptions(tab)
   for (const scheme of ["light", "dark"]) {
     await setColors(tab, scheme, true)
     await checkMarks(tab, scheme)
+    for (const [trail, presses] of screens) await checkScreen(tab, scheme, trail, presses)
   }
 })
