@@ -39,3 +39,14 @@ h3 { margin: 0 }
   .atlas { grid-template-columns: minmax(0, 1fr) }
   .across:nth-of-type(odd) { opacity: 0 }
 }
+
+/* A theme's colors may be much alike, so the marks differ in size and shape too. */
+@media (forced-colors: active) {
+  .plot, .key { --gain: CanvasText; --dot: LinkText; --faint: GrayText; --sheet: Canvas }
+  .candidate { fill-opacity: 1 }
+  .ruled-out { fill: none; stroke: var(--faint) }
+
+  .key li::before { forced-color-adjust: none }
+  .of-trail::before { scale: 1.5 }
+  .of-ruled-out::before { box-sizing: border-box; border: 2px solid var(--faint); background: none; scale: 0.8 }
+}

@@ -12,3 +12,9 @@ th { height: auto; vertical-align: top }
 small:not(.gain, .loss) { color: var(--muted-foreground) }
 
 .comparison :global(:is(th, td):has(.present)) { background: var(--gain-wash) }
+
+@media (forced-colors: active) {
+  .heading { padding-inline: 0.3rem }
+  .heading.present { forced-color-adjust: none; outline-color: CanvasText; background: Highlight; color: HighlightText }
+  .heading.present :is(b, small) { color: inherit }
+}

@@ -15,3 +15,8 @@
 }
 
 .swatch { display: inline-block; width: 1.3rem; height: 0.65rem; margin-inline-end: 0.4rem; box-shadow: inset 0 0 0 1px #a53d1733 }
+
+@media (forced-colors: active) {
+  .cost:not(.free), .swatch { outline: 1px solid CanvasText; outline-offset: -1px }
+  .unavoidable { forced-color-adjust: none; background: CanvasText; color: Canvas; box-shadow: none }
+}

@@ -28,3 +28,8 @@ strong { display: grid; font-size: 1.02rem }
 .closest { display: grid; grid-template-columns: auto 1fr; gap: 0 0.5rem; align-items: center }
 .closest :global(svg) { grid-row: span 2 }
 .same { grid-column: span 2; margin-block-start: 0.3rem; color: var(--foreground); font-style: italic }
+
+@media (forced-colors: active) {
+  .bar { outline: 1px solid CanvasText }
+  .bar span { background: CanvasText }
+}

@@ -46,3 +46,8 @@ b { color: var(--foreground); font-size: 1.3rem; font-variant-numeric: tabular-n
 
   ol { grid-area: 2 / span 2 }
 }
+
+@media (forced-colors: active) {
+  .stop[aria-current] { forced-color-adjust: none; border-color: Highlight; outline-color: CanvasText; background: Highlight; color: HighlightText }
+  .stop[aria-current] small { color: inherit }
+}
