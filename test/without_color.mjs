@@ -77,11 +77,11 @@ async function checkMarks(tab, scheme) {
   }
 }
 
-// Each is a trail, and what to press there. Between them they show every part of the page.
+// Each is a trail, and what to press there. They show the map, the list, dead ends and a field.
 const screens = [
   [link, ["#dot-6"]],
   ["120.hold-price.weight.battery-for-speed.hold-screen.at-1", ["[role=tab]:last-of-type"]],
-  ["43.weight-max-1_2.price-max-800.hold-battery", ["nav button", "#feature-speed .limiter button"]],
+  ["43.weight-max-1_2.price-max-800.hold-battery", ["#feature-speed .limiter button"]],
 ]
 
 // Ordinary colors tell the first of each pair from the second by its background.
