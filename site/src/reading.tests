@@ -20,7 +20,9 @@ pub fn limits_shown(tab: BrowserTab) -> List<Text> { tab.texts(css(".limiter.set
 
 pub fn refusal(tab: BrowserTab) -> Text { tab.texts(css(".refusal")).join("") }
 
-pub fn page_shown(tab: BrowserTab) -> Text { tab.texts(css("[role=tabpanel] [aria-current]")).join("") }
+pub fn page_shown(tab: BrowserTab) -> Text {
+  tab.texts(css("[role=tabpanel] [aria-current]")).join("")
+}
 
 // The field stays open if this is refused.
 pub fn set_limit(tab: BrowserTab, bound: Bound, text: Str) {

@@ -51,8 +51,14 @@ pub view Listing() {
     feature => data_table.column(feature.name, words.title(feature), searchable: false)
   )
   live rows = session.candidates.sorted_by(model => session.current.distance(model)).map(row_for)
-  live table =
-    data_table.table(@rows, row => "{row.id}", @columns, @query, choices: @choices, on.query: @query = value)
+  live table = data_table.table(
+    @rows,
+    row => "{row.id}",
+    @columns,
+    @query,
+    choices: @choices,
+    on.query: @query = value,
+  )
   live advice = if session.here.limits.is_empty() {
     "Let go of a hold"
   } else if session.here.held.is_empty() {
