@@ -94,6 +94,8 @@ These are about the page's own code in [session.stet](site/src/session.stet), an
 16. A move gives a notice about holds just when one goes that you didn't let go of yourself. It gives one about limits just when one goes or loosens that you didn't change. A way out counts as your own change.
 17. The new trail that's made for a kind or Surprise me has one stop, no holds, and exactly the limits of the stop that you were on. Its model meets them all. The one that's made for Clear everything has one stop, with no holds or limits.
 18. A kind chooses its typical model if that meets the limits, and otherwise the most similar one of that kind that does. Surprise me chooses a model other than the one shown. Each comes up empty just when no such model meets the limits.
+19. Bringing a trail back asks for a notice whenever the stop that you were on has a hold or a limit. Its words are made from just the holds that go, and the limits that go or loosen, between that stop and the one that you return to. The wording itself is only tested.
+20. Nothing replaces the whole trail but starting over, Clear everything and Undo. Nothing but confirming a field words the notice that a limit rules nothing out.
 
 ## What's only tested
 
@@ -102,14 +104,17 @@ These are about the page's own code in [session.stet](site/src/session.stet), an
 - That Undo is shown, brings the trail back and can itself be undone.
 - Which model is typical of each kind and of the catalog, and the notices about starting over.
 - How a typed figure is read or refused, what a field then says, and what a speed is good for.
-- Which holds and limits a notice names, the wait after H, the map's axes, and the list's return to its first page.
+- Which holds and limits a step's notice names, every notice's wording, and which figures get the notice that they rule nothing out.
+- The wait after H, and that a key press never both changes a hold and makes a request.
+- The map's axes, the settings that the map and the list keep, and the list's return to its first page.
+- What a screen reader is given for a drawback, and what's drawn in high contrast. [without_color.mjs](test/without_color.mjs) reads those from the built page in Chromium, since page tests can't force colors.
 - That the catalog has 300 different ids and names, with believable figures that can all be typed as limits. A pick goes by its id.
 - What the address says, that a link reads back as the same trail, and that it's refused if a move in it can't be read or made. A link is read by making its moves again, so it can't break the rules above. But one that's cut short may still be read, as another trail. Changing the catalog or the measure of similarity would change where old links lead, so a test pins where three links lead from each model.
 - That nothing panics. An index, a sum or a figure's range is checked at run time wherever the compiler couldn't prove it safe.
 
 [plain.tests](site/src/plain.tests) is a plain version of the trail, the cards, the ways out and starting over, which calls none of the real code. Every kind of move is compared with it from each of the 300 models, and so are random sequences of moves, and catalogs full of ties. [walks.tests](site/src/walks.tests) presses the page's own controls, and compares what's shown with the plain version after each press.
 
-The page has been looked at only in Chromium, and hasn't been tried with a screen reader.
+The page has been looked at only in Chromium, with high contrast emulated, and hasn't been tried with a screen reader.
 
 ## The code
 

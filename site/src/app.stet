@@ -7,16 +7,28 @@ import ./views/comparison { Comparison }
 import ./views/deals { Deals }
 import ./views/footsteps { Footsteps }
 import ./views/keys { HoldPrompt, KeysHelp }
+import ./views/limiter
 import ./views/remaining { Remaining }
 import ./views/stage { Stage }
 import ./views/toolbar { CopyLink, StartOver }
 import ./views/wishes { Wishes }
+import ./words
 
 // Whichever control makes a move, it's made with the whole catalog.
 claim before Trail.make(_, _, models) { models == catalog.models }
 
 // No control goes around `session.make`, and so around its claims.
 claim never uses Trail.make except [session.make, links.read]
+
+// Nothing replaces the trail but starting over, Clear everything and Undo, which have their claims.
+claim never uses session.replace_trail except [
+  session.start_over,
+  session.clear_everything,
+  session.bring_back,
+]
+
+// Only confirming a field says that a limit rules nothing out.
+claim never uses words.too_loose except [limiter.confirm]
 
 view Page() {
   <main id="top" on.keydown={keys.press(event)}>

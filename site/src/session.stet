@@ -183,7 +183,7 @@ fn replace_trail(take next: Trail, notice: Str) {
     == (old @trail.stops.size > 1
       or not (old @trail).here().held.is_empty()
       or any bound: Bound { (old @trail).here().limits.figure(bound) is not none })
-  claim before offer_undo(kept, _) { kept == old @trail }
+  claim before offer_undo(kept, shown) { kept == old @trail and shown == notice }
 
   // The address is rewritten, and by then the page has just the trail that it was given.
   claim update_address called
@@ -214,6 +214,29 @@ action show_undo(undo: Undo) {
 }
 
 fn bring_back(earlier: Trail) {
+  spec from = (old @trail).here()
+  spec to = earlier.here()
+  claim replace_trail.calls.size == 1
+  claim before replace_trail(next, notice) {
+    next == earlier and any words.undone(_, _, _) returned worded { worded == notice }
+  }
+
+  // The notice is worded from just the holds that go, and the limits that go or loosen.
+  claim before words.undone(released, bounds, now) {
+    now == to.limits
+      and (every bound: Bound { bounds.has(bound) == is_eased(bound, from.limits, to.limits) })
+      and every feature: Feature {
+        released.has(feature) == (from.held.has(feature) and not to.held.has(feature))
+      }
+  }
+
+  // The harm: a hold or a limit is lost, and there's no notice to name it.
+  claim offer_undo called
+    or (from.held.is_empty() and every bound: Bound { from.limits.figure(bound) is none })
+  claim before offer_undo(_, notice) {
+    any words.undone(_, _, _) returned worded { worded == notice }
+  }
+
   (left, reached) = (@trail.here(), earlier.here())
   eased = left.limits.eased_in(reached.limits)
   replace_trail(earlier, words.undone(left.released_at(reached), eased, reached.limits))
