@@ -2,11 +2,11 @@
 
 A catalog of three hundred made-up laptops, which you browse by saying what's wrong with the one in front of you. It's a web page with no server, written in Stet. Stet's pages are experimental.
 
-    stet run --watch    # serves the page, and needs Node 22.15 or later
-    stet prove          # proves the claims
-    stet test           # runs the tests, a few of them in Chromium
-    stet test --scripts # also looks at the built page in high contrast
-    stet release        # writes the site to site/dist
+    stet run --watch     # serves the page, and needs Node 22.15 or later
+    stet prove           # proves the claims
+    stet test            # runs the tests, a few of them in Chromium
+    stet test --scripts  # also looks at the built page in high contrast
+    stet release         # writes the site to site/dist
 
 ## Using it
 
@@ -23,6 +23,8 @@ In high contrast (forced colors), an unavoidable drawback is solid and the other
 
 The address holds the trail, so you can reload it or send it to a friend. The keys 1 to 7 ask, and B and F step back and forward. To hold, press H, with or without Shift, and then the number. The page shows that it's waiting, for as long as you like. Escape ends the wait, and so does any change to the trail or your place on it. A number that's pressed after H changes its hold once, however long it stays down. Without H, it asks again each time that it repeats, except while the page is waiting.
 
+Shortcuts go by the character that's typed, and not by where the key is. So the letters do nothing on a Russian layout, and on a US one Shift has to be let go before the number.
+
 ## The rules
 
 - The *candidates*, or models "still in the running", are those that you haven't passed through, that are no worse on anything held, and that meet every limit. Requests go only to candidates, so they skip the models that you've passed through. Otherwise Lighter and Cheaper could bounce between the same two models. When there's none, the button says whether that's down to the catalog, your trail, or your holds, your limits or both.
@@ -30,7 +32,7 @@ The address holds the trail, so you can reload it or send it to a friend. The ke
 - Stepping back restores the holds that you left that stop with, so a hold from later on doesn't prevent it. When a step in either direction lets go of any holds, a notice names them. The stops ahead are kept until you ask for something, or change a hold or a limit.
 - Undo is offered for ten seconds after starting over or Clear everything, and after anything else that drops stops. It brings back exactly the trail that you had, and can itself be undone. Its notice compares the stop that you were on with the one that you return to, and names any holds that go, and then any limits that go or loosen. A request drops nothing if it finds no model, or makes the one stop ahead again just as it was. A lone model with no holds or limits doesn't count as a trail to lose, so replacing one offers no Undo.
 - A bigger screen counts as better, since the brief gives a smaller one as a drawback.
-- "Most similar" is by the weighted, squared, relative differences of the seven features. A tie goes to the model that's first in the catalog.
+- "Most similar" is by the weighted, squared, relative differences of the seven features. Each is first rounded down to thousandths of the two figures' sum, which decides a few near ties. A tie goes to the model that's first in the catalog.
 - A tradeoff is one or two gains and one loss. It's common if at least two candidates make it, and at least half of those that have its gains. When they compete for a card, it goes to the one that the most candidates make beyond what chance would give.
 - A card's count names its features, as in "152 of the 166 that are faster are also pricier". A card that leads to the same model as an earlier one says so, and names the first such card.
 - The map's axes fit the candidates and all of the trail's stops, including those ahead, with round ticks that suit the range. A ruled-out model that's beyond them isn't drawn.
