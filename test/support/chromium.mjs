@@ -59,7 +59,7 @@ export async function withTab(use) {
       const expression = `(${code})(...${JSON.stringify(values)})`
       const { result, exceptionDetails } =
         await send("Runtime.evaluate", { expression, awaitPromise: true, returnByValue: true })
-      if (exceptionDetails) throw new Error(result.description)
+      if (exceptionDetails) throw new Error(exceptionDetails.exception.description)
       return result.value
     }
 
