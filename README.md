@@ -97,13 +97,14 @@ These are about the page's own code in [session.stet](site/src/session.stet), an
 17. The new trail that's made for a kind or Surprise me has one stop, no holds, and exactly the limits of the stop that you were on. Its model meets them all. The one that's made for Clear everything has one stop, with no holds or limits.
 18. A kind chooses its typical model if that meets the limits, and otherwise the most similar one of that kind that does. Surprise me chooses a model other than the one shown. Each comes up empty just when no such model meets the limits.
 19. Bringing a trail back asks for a notice whenever the stop that you were on has a hold or a limit. Its words are made from just the holds that go, and the limits that go or loosen, between that stop and the one that you return to. The wording itself is only tested.
-20. Nothing replaces the whole trail but starting over, Clear everything and Undo. Nothing but confirming a field words the notice that a limit rules nothing out.
+
+The compiler also checks that nothing but confirming a field uses the notice that a limit rules nothing out.
 
 ## What's only tested
 
 - That the page keeps the trail that a move or starting over gives it, with its limits, and that a refused kind or Surprise me leaves your trail alone.
 - That each control sends the right move, that the views give the rules the right values, and all that's drawn: the figures and their wording, the cards, the comparison, the map, the list, and the strong and weak points. Page tests read these back.
-- That Undo is shown, brings the trail back and can itself be undone.
+- That Undo is shown, brings the trail back and can itself be undone, and that nothing else in session.stet changes the trail.
 - Which model is typical of each kind and of the catalog, and the notices about starting over.
 - How a typed figure is read or refused, what a field then says, and what a speed is good for.
 - Which holds and limits a step's notice names, every notice's wording, and which figures get the notice that they rule nothing out.

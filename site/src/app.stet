@@ -20,7 +20,7 @@ claim before Trail.make(_, _, models) { models == catalog.models }
 // No control goes around `session.make`, and so around its claims.
 claim never uses Trail.make except [session.make, links.read]
 
-// Nothing replaces the trail but starting over, Clear everything and Undo, which have their claims.
+// Nor does any go around the claims of starting over, Clear everything and Undo.
 claim never uses session.replace_trail except [
   session.start_over,
   session.clear_everything,
