@@ -19,7 +19,7 @@ A catalog of three hundred made-up laptops, which you browse by saying what's wr
 - **Start over** with another kind of laptop, or a surprise, and keep your limits. Clear everything drops them too.
 - **See what's left** on a map or in a list, and go straight to any of those models. Where several share a dot, pressing it lets you choose among them.
 
-In high contrast (forced colors), an unavoidable drawback is solid and the others are outlined, the present stop has the theme's highlight, and the map's marks differ in size and shape.
+In high contrast (forced colors), an unavoidable drawback is solid and the others are outlined, the present stop has the theme's highlight, and the map's marks differ in size and shape. The list marks better and worse figures by color alone.
 
 The address holds the trail, so you can reload it or send it to a friend. The keys 1 to 7 ask, and B and F step back and forward. To hold, press H, with or without Shift, and then the number. The page shows that it's waiting, for as long as you like. Escape ends the wait, and so does any change to the trail or your place on it. A number that's pressed after H changes its hold once, however long it stays down. Without H, it asks again each time that it repeats, except while the page is waiting.
 
