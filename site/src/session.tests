@@ -56,6 +56,32 @@ test "the stops ahead that a change of hold dropped can be got back" {
   expect tab.address() == "/?trail=43.weight.price.speed.at-0"
 }
 
+test "undoing a hold that cleared the stops ahead names that hold" {
+  tab = open_tab("/?trail=43.weight.price.at-0")
+  tab.click("Hold price")
+  expect tab.count(css(".stop")) == 1 and running(tab) == "103"
+  expect notices(tab) == ["The stops ahead were cleared."]
+  tab.click("Undo")
+  wait(1s)
+  expect tab.count(css(".stop")) == 3 and running(tab) == "299"
+  expect notices(tab) == ["Your other trail is back. Price isn't held."]
+}
+
+test "undoing an Undo names the holds that it takes, and not the limits that both trails have" {
+  tab = open_tab("/?trail=43.hold-battery.hold-memory.screen-min-13_3.screen-max-16.speed")
+  click_each(tab, ["Start over", "Ultralight"])
+  expect shown_model(tab) == "Quill Wisp 13 Mk 5" and running(tab) == "223"
+  tab.click("Undo")
+  wait(1s)
+  expect shown_model(tab) == "Marlow Porch 14 Mk 4" and running(tab) == "112"
+  expect notices(tab) == ["Your other trail is back."]
+  tab.click("Undo")
+  wait(1s)
+  expect shown_model(tab) == "Quill Wisp 13 Mk 5"
+  expect limits_shown(tab) == ["13.3\u{2033} to 16\u{2033}"]
+  expect notices(tab) == ["Your other trail is back. Battery and memory aren't held."]
+}
+
 test "the stops ahead that a request dropped can be got back" {
   tab = open_tab("/?trail=43.weight.price.speed.at-0")
   tab.click("Longer battery life")

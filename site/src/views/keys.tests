@@ -2,7 +2,7 @@ import random
 import test_tabs { BrowserTab, css, open_tab, wait }
 import ../catalog
 import ../plain { PlainTrail }
-import ../reading { click_each, first_model, running, shown_model }
+import ../reading { click_each, first_model, notices, running, shown_model }
 
 with test_tabs
 
@@ -78,6 +78,26 @@ test "a number that's kept down without H asks each time that it repeats" {
   tab = open_tab("/?trail=43")
   keep_down(tab, "2", 3)
   expect tab.address() == "/?trail=43.weight.weight.weight.weight"
+}
+
+test "a number that was down before H does nothing until it's pressed again" {
+  tab = open_tab("/?trail=43")
+  tab.key_down("2")
+  expect shown_model(tab) == "Halden Loaf 14 Mk 7" and running(tab) == "298"
+  tab.press("h")
+  for _ in 0..2 { tab.key_repeat("2") }
+  expect tab.address() == "/?trail=43.weight" and tab.is_visible(css(".waiting"))
+  tab.key_up("2")
+  tab.press("2")
+  expect not tab.is_visible(css(".waiting"))
+  expect tab.address() == "/?trail=43.weight.hold-weight" and running(tab) == "111"
+}
+
+test "a number that's kept down after H lets go of a hold once, with no notice" {
+  tab = open_tab("/?trail=43.hold-weight")
+  tab.press("h")
+  keep_down(tab, "2", 3)
+  expect tab.address() == "/?trail=43" and running(tab) == "299" and notices(tab).is_empty()
 }
 
 type Deed = h | shift_h | number | escape | other_key | pause | back | forward | wish | hold

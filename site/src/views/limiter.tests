@@ -165,6 +165,34 @@ test "confirming what's already so keeps the stops ahead" {
   expect tab.address() == address and not tab.is_visible("Undo") and tab.count(css("form")) == 0
 }
 
+test "a figure that rules nothing out drops the stops ahead only if it's a new one" {
+  address = "/?trail=43.storage-min-1.weight.at-0"
+  tab = open_tab(address)
+  set_limit(tab, :least_storage, "1")
+  expect tab.count(css(".stop")) == 2 and not tab.is_visible("Undo")
+  expect notices(tab) == ["Every laptop meets “At least 1 GB”, so it rules nothing out."]
+  wait(1m)
+  set_limit(tab, :least_storage, "2")
+  expect tab.count(css(".stop")) == 1
+  expect notices(tab) == [
+    "The stops ahead were cleared.",
+    "Every laptop meets “At least 2 GB”, so it rules nothing out.",
+  ]
+  tab.click("Undo")
+  wait(1s)
+  expect tab.address() == address
+  expect notices(tab)[0] == "Your other trail is back. The storage limit is loosened to 1 GB."
+}
+
+test "a limit that's refused keeps the stops ahead, with no notice" {
+  address = "/?trail=43.weight.price.at-1"
+  tab = open_tab(address)
+  set_limit(tab, :most_weight, ".8")
+  expect refusal(tab) == "Nothing in the running meets that. The tightest you can set is 0.85 kg."
+  expect tab.count(css(".stop")) == 3 and tab.address() == address
+  expect running(tab) == "298" and notices(tab).is_empty()
+}
+
 test "typing is no shortcut, and nothing applies until it's confirmed" {
   (address, field) = ("/?trail=43.weight.price.at-1", "Price at most, in dollars")
   tab = open_tab(address)

@@ -190,6 +190,16 @@ test "Copy link copies the whole address" {
   expect tab.is_visible("Copied a link to this trail.")
 }
 
+test "Copy link writes a stop's holds and then its limits, in the features' order" {
+  tab = open_tab("/?trail=43.screen-max-16.price-max-1200.hold-weight.screen-min-13_3.hold-price")
+  expect running(tab) == "30"
+  tab.click("Copy link")
+  link = tab.copied() else panic("nothing was copied")
+  expect link.ends_with(
+    "?trail=43.hold-price.hold-weight.price-max-1200.screen-min-13_3.screen-max-16"
+  )
+}
+
 test "Copy link doesn't pass on a damaged link" {
   tab = open_tab("/?trail=43.color")
   tab.click("Copy link")

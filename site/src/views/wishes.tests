@@ -114,6 +114,22 @@ test "a way out keeps a limit that already allows its figure" {
   expect limits_shown(tab) == ["At most $1,500"] and running(tab) == "28"
 }
 
+test "steps away from a way out and back to it name what each one loses" {
+  tab = open_tab(three_holds)
+  take_way(tab, :weight, "Allow $1,149")
+  tab.click("Back")
+  expect shown_model(tab) == "Marlow Porch 14 Mk 4" and running(tab) == "102"
+  earlier: List<Text> = [
+    "Stop 2: the price limit is off at this stop.",
+    "Stop 2: battery and speed aren't held at this stop.",
+  ]
+  expect notices(tab) == earlier
+  tab.click("Forward")
+  expect shown_model(tab) == "Halden Loaf 14 Mk 6" and running(tab) == "9"
+  expect limits_shown(tab) == ["At most $1,149"]
+  expect notices(tab) == ["Stop 3: price isn't held at this stop."] + earlier
+}
+
 test "a dead end with no way out says that more than one thing would have to give" {
   tab = open_tab("/?trail=15.hold-price.hold-weight")
   expect dead_end(tab, :storage)
