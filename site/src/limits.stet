@@ -90,21 +90,3 @@ pub fn Limits.are_met(self, model: Laptop) -> Bool {
 
   Bound.all.all(bound => not @is_broken(bound, model))
 }
-
-// The bounds whose limits the later ones remove or loosen.
-pub fn Limits.eased_in(self, later: Limits) -> List<Bound> {
-  claim every bound: Bound { result.has(bound) == is_eased(bound, self, later) }
-
-  Bound.all.filter(bound => {
-    limit = @get(bound) else return false
-    not (later.figure(bound) is some(figure) and limit.allows(figure))
-  })
-}
-
-pub spec fn is_eased(bound: Bound, earlier: Limits, later: Limits) -> Bool {
-  match (earlier.figure(bound), later.figure(bound)) {
-    (none, _) => false
-    (some(_), none) => true
-    (some(from), some(to)) => if bound.is_upper { to > from } else { to < from }
-  }
-}

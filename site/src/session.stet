@@ -3,9 +3,10 @@ import browser
 import router
 import widgets/toasts
 import ./catalog
-import ./laptop { Feature, Laptop }
-import ./limits { Bound, Limits, is_eased }
+import ./laptop { Laptop }
+import ./limits { Bound, Limits }
 import ./links
+import ./lost { Lost, is_limit_lost, is_lost_between }
 import ./starts
 import ./trail { Move, Trail }
 import ./words
@@ -63,7 +64,7 @@ pub fn make(move: Move) {
 
   // A hold goes only if the person lets it go, or is told.
   claim after Trail.make(moved, _, _) returned _ {
-    (tell_of_holds called) == any feature in (old @trail).here().held {
+    (words.holds_lost called) == any feature in (old @trail).here().held {
       not moved.here().held.has(feature)
         and move != :toggle_hold(feature)
         and not (move is :allow(way) and way.bound.goes_with_hold(feature))
@@ -72,12 +73,16 @@ pub fn make(move: Move) {
 
   // Likewise, a limit goes or loosens only if the person changes it, or is told.
   claim after Trail.make(moved, _, _) returned _ {
-    (tell_of_limits called) == any bound: Bound {
-      is_eased(bound, (old @trail).here().limits, moved.here().limits)
+    (words.limits_lost called) == any bound: Bound {
+      is_limit_lost(bound, (old @trail).here(), moved.here())
         and not (move is :set_limit(changed, _) and changed == bound)
         and not (move is :allow(way) and way.bound == bound)
     }
   }
+
+  // A notice that's worded is shown.
+  claim after words.holds_lost(_, _) returned notice { toasts.show(notice) called }
+  claim after words.limits_lost(_, _) returned notice { toasts.show(notice) called }
 
   // A proof forgets what a var holds between reads, so the trail is changed through one name.
   earlier = @trail
@@ -85,25 +90,12 @@ pub fn make(move: Move) {
   if not later.make(move, catalog.models) { return }
   if not later.keeps_stops_ahead(earlier) { offer_undo(earlier, "The stops ahead were cleared.") }
   if move is :step_to(position) {
-    released = earlier.here().released_at(later.here())
-    if not released.is_empty() { tell_of_holds(position, released) }
-    eased = earlier.here().limits.eased_in(later.here().limits)
-    if not eased.is_empty() { tell_of_limits(position, eased, later.here().limits) }
+    lost = Lost.between(earlier.here(), later.here())
+    if not lost.holds.is_empty() { toasts.show(words.holds_lost(position, lost)) }
+    if not lost.limits.is_empty() { toasts.show(words.limits_lost(position, lost)) }
   }
 
   update_address()
-}
-
-fn tell_of_holds(position: Int, released: [Feature]) {
-  claim toasts.show called
-
-  toasts.show(words.not_held(position, released))
-}
-
-fn tell_of_limits(position: Int, eased: [Bound], now: Limits) {
-  claim toasts.show called
-
-  toasts.show(words.eased(position, eased, now))
 }
 
 pub fn step_by(stops: Int) {
@@ -215,29 +207,20 @@ action show_undo(undo: Undo) {
 
 fn bring_back(earlier: Trail) {
   spec from = (old @trail).here()
-  spec to = earlier.here()
   claim replace_trail.calls.size == 1
   claim before replace_trail(next, notice) {
-    next == earlier and any words.undone(_, _, _) returned worded { worded == notice }
+    next == earlier and any words.undone(_) returned worded { worded == notice }
   }
 
   // The notice is worded from just the holds that go, and the limits that go or loosen.
-  claim before words.undone(released, bounds, now) {
-    now == to.limits
-      and (every bound: Bound { bounds.has(bound) == is_eased(bound, from.limits, to.limits) })
-      and every feature: Feature {
-        released.has(feature) == (from.held.has(feature) and not to.held.has(feature))
-      }
-  }
+  claim before words.undone(lost) { is_lost_between(lost, from, earlier.here()) }
 
   // The harm: a hold or a limit is lost, and there's no notice to name it.
   claim offer_undo called
     or (from.held.is_empty() and every bound: Bound { from.limits.figure(bound) is none })
   claim before offer_undo(_, notice) {
-    any words.undone(_, _, _) returned worded { worded == notice }
+    any words.undone(_) returned worded { worded == notice }
   }
 
-  (left, reached) = (@trail.here(), earlier.here())
-  eased = left.limits.eased_in(reached.limits)
-  replace_trail(earlier, words.undone(left.released_at(reached), eased, reached.limits))
+  replace_trail(earlier, words.undone(Lost.between(@trail.here(), earlier.here())))
 }

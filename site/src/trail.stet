@@ -25,11 +25,6 @@ pub fn Stop.blocks(self, bound: Bound, other: Laptop) -> Bool {
     or @held.any(feature => bound.goes_with_hold(feature) and @model.beats(other, feature))
 }
 
-// The features that are held at this stop, and not at the other.
-pub fn Stop.released_at(self, other: Stop) -> List<Feature> {
-  @held.filter(feature => not other.held.has(feature))
-}
-
 // The stop that a request leads to.
 pub fn Stop.next(self, model: Laptop, request: Request) -> Stop {
   claim result.model == model and result.request == request and result.held == @held

@@ -8,6 +8,7 @@ import ./dead_ends { Blame, DeadEnd }
 import ./laptop { Feature, Kind, Laptop }
 import ./limits { Bound, Limit, Limits }
 import ./links
+import ./lost { Lost }
 import ./plain { PlainTrail, Snapshot }
 import ./presses { ModelId }
 import ./reading { click_each, limits_shown, notices, refusal, set_limit, shown_model }
@@ -486,9 +487,10 @@ fn undo(tab: BrowserTab, left: Snapshot, reached: Snapshot) {
     plain.room(left.model, bound, to) > plain.room(left.model, bound, from)
   })
 
+  lost = Lost { holds: released, limits: eased, limits_now: limits_of(reached) }
   var step_notices = List<Text>(), expected = "Your other trail is back."
-  if not released.is_empty() { step_notices.push(words.not_held(0, released)) }
-  if not eased.is_empty() { step_notices.push(words.eased(0, eased, limits_of(reached))) }
+  if not released.is_empty() { step_notices.push(words.holds_lost(0, lost)) }
+  if not eased.is_empty() { step_notices.push(words.limits_lost(0, lost)) }
   for notice in step_notices {
     sentence = notice.replace("Stop 1: ", "").replace(" at this stop", "")
     expected += " {sentence[..1].upper_ascii()}{sentence[1..]}"

@@ -2,6 +2,7 @@
 import ./dead_ends { Blame, DeadEnd }
 import ./laptop { Feature, Kind, Laptop }
 import ./limits { Bound, Limit, Limits }
+import ./lost { Lost }
 import ./requests { Request, Tradeoff }
 import ./tradeoffs { Pattern }
 import ./typing
@@ -197,34 +198,31 @@ pub fn arrival(position: Int, request: Request) -> Text {
   if position == 0 { "1. Start" } else { "{position + 1}. {asked(request)}" }
 }
 
-// It has the stop's number, since a notice may still be showing after the next step.
-pub fn not_held(position: Int, features: [Feature]) -> Text {
-  "Stop {position + 1}: {holds_lost(features)} at this stop."
-}
+// A step's notices have the stop's number, since one may still be showing after the next step.
+pub fn holds_lost(position: Int, lost: Lost) -> Text { at_stop(position, holds_clause(lost)) }
 
-// The limits that a step has removed or loosened.
-pub fn eased(position: Int, bounds: [Bound], now: Limits) -> Text {
-  "Stop {position + 1}: {limits_lost(bounds, now)} at this stop."
-}
+pub fn limits_lost(position: Int, lost: Lost) -> Text { at_stop(position, limits_clause(lost)) }
 
-// Undo's own notice, with the holds that it has let go of and the limits that it has eased.
-pub fn undone(features: [Feature], bounds: [Bound], now: Limits) -> Text {
+fn at_stop(position: Int, clause: Str) -> Text { "Stop {position + 1}: {clause} at this stop." }
+
+// Undo's own notice.
+pub fn undone(lost: Lost) -> Text {
   var text = "Your other trail is back."
-  if not features.is_empty() { text += " {sentence(holds_lost(features))}" }
-  if not bounds.is_empty() { text += " {sentence(limits_lost(bounds, now))}" }
+  if not lost.holds.is_empty() { text += " {sentence(holds_clause(lost))}" }
+  if not lost.limits.is_empty() { text += " {sentence(limits_clause(lost))}" }
   text
 }
 
 fn sentence(clause: Str) -> Text { "{clause[..1].upper_ascii()}{clause[1..]}." }
 
-fn holds_lost(features: [Feature]) -> Text {
-  names = in_a_list(features.map(feature => "{feature.name}"))
-  verb = if features.size == 1 { "isn't" } else { "aren't" }
+fn holds_clause(lost: Lost) -> Text {
+  names = in_a_list(lost.holds.map(feature => "{feature.name}"))
+  verb = if lost.holds.size == 1 { "isn't" } else { "aren't" }
   "{names} {verb} held"
 }
 
-fn limits_lost(bounds: [Bound], now: Limits) -> Text {
-  changes = bounds.map(bound => match now.get(bound) {
+fn limits_clause(lost: Lost) -> Text {
+  changes = lost.limits.map(bound => match lost.limits_now.get(bound) {
     some(limit) => "{limit_name(bound)} is loosened to {limit_figure(limit)}"
     none => "{limit_name(bound)} is off"
   })

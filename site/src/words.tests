@@ -45,16 +45,20 @@ test "a tradeoff reads as a phrase" {
     == "Cheaper and lighter, but with a smaller screen"
 }
 
+fn only_holds(holds: List<Feature>) -> Lost { Lost { holds, limits: [], limits_now: Limits() } }
+
 test "the holds that a step lets go are listed in a sentence" {
-  expect not_held(0, [:price, :weight]) == "Stop 1: price and weight aren't held at this stop."
-  expect not_held(4, [:price, :speed, :memory])
+  expect holds_lost(0, only_holds([:price, :weight]))
+    == "Stop 1: price and weight aren't held at this stop."
+  expect holds_lost(4, only_holds([:price, :speed, :memory]))
     == "Stop 5: price, speed and memory aren't held at this stop."
 }
 
 test "Undo's notice has a sentence for the holds, and then one for the limits" {
-  expect undone([:price, :speed], [], Limits())
+  expect undone(only_holds([:price, :speed]))
     == "Your other trail is back. Price and speed aren't held."
-  expect undone([:battery], [:least_screen, :least_memory], Limits().changed(:least_memory, 8))
+  limits_now = Limits().changed(:least_memory, 8)
+  expect undone(Lost { holds: [:battery], limits: [:least_screen, :least_memory], limits_now })
     == "Your other trail is back. Battery isn't held. The screen's “at least” limit is off"
       + " and the memory limit is loosened to 8 GB."
 }
