@@ -25,7 +25,7 @@ fn linked_trail() -> Trail? { links.read(try router.query("trail"), catalog.mode
 
 task report_damaged_link {
   if router.query("trail") is not none and linked_trail() is none {
-    toasts.show("That link's trail couldn't be followed, so here's a fresh start.", kind: :warning)
+    toasts.show(words.damaged_link, kind: :warning)
   }
 }
 
@@ -88,7 +88,7 @@ pub fn make(move: Move) {
   earlier = @trail
   edit later = @trail
   if not later.make(move, catalog.models) { return }
-  if not later.keeps_stops_ahead(earlier) { offer_undo(earlier, "The stops ahead were cleared.") }
+  if not later.keeps_stops_ahead(earlier) { offer_undo(earlier, words.stops_ahead_cleared) }
   if move is :step_to(position) {
     lost = Lost.between(earlier.here(), later.here())
     if not lost.holds.is_empty() { toasts.show(words.holds_lost(position, lost)) }
@@ -128,7 +128,7 @@ pub fn start_with_kind(typical: Laptop) {
 
   match starts.of_kind(typical, @trail.here().limits, catalog.models) {
     some(first) => start_over(first)
-    none => toasts.show(words.no_start(words.kind_title(typical.kind)), kind: :warning)
+    none => toasts.show(words.no_start_of_kind(typical.kind), kind: :warning)
   }
 }
 
@@ -142,7 +142,7 @@ pub fn start_with_surprise() {
   stop = @trail.here()
   others = starts.surprises(stop.model, stop.limits, catalog.models)
   if others.is_empty() {
-    toasts.show(words.no_start("other model"), kind: :warning)
+    toasts.show(words.no_surprise(), kind: :warning)
   } else {
     start_over(others[Random.below(others.size)])
   }

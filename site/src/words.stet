@@ -248,12 +248,20 @@ fn in_a_list(items: [Text]) -> Text {
   text
 }
 
+pub const damaged_link = "That link's trail couldn't be followed, so here's a fresh start."
+
+pub const stops_ahead_cleared = "The stops ahead were cleared."
+
 pub fn cleared(kept: Limits) -> Text {
   "Your trail was cleared.{if kept.is_empty() { "" } else { " Your limits are kept." }}"
 }
 
+pub fn no_start_of_kind(kind: Kind) -> Text { no_start(kind_title(kind)) }
+
+pub fn no_surprise() -> Text { no_start("other model") }
+
 // Why starting over with something, such as a gaming laptop, did nothing.
-pub fn no_start(wanted: Str) -> Text {
+fn no_start(wanted: Str) -> Text {
   "No {wanted.lower_ascii()} meets your limits, so nothing has changed."
     + " Loosen a limit, or choose Clear everything."
 }
