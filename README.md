@@ -89,7 +89,7 @@ These hold for every catalog and every trail. They don't cover starting over, Cl
 
 ### Notices, Undo and starting over
 
-These are about the page's own code in [session.stet](site/src/session.stet), and assume Stet's experimental model of a page. A *move* is a request, a step, a way out, or a change of hold or limit.
+These are about the page's own code in [session.stet](site/src/session.stet) and [session/](site/src/session), and assume Stet's experimental model of a page. A *move* is a request, a step, a way out, or a change of hold or limit.
 
 14. A move that a control sends is made once, unchanged, from your trail and with the whole catalog. If it succeeds, the address is rewritten. Only opening a link makes moves in any other way.
 15. A move asks for Undo to be offered just when it drops or changes a stop ahead, so no move takes a model off the trail without that. Starting over and Clear everything ask for it just when they replace two stops or more, or one with a hold or a limit. Each hands Undo exactly the trail that you had.
@@ -121,6 +121,6 @@ The page has been looked at only in Chromium, with high contrast emulated, and h
 
 ## The code
 
-The rules are the files at the top of site/src, apart from session.stet, which has the state, and app.stet, which lays out the views in site/src/views. Read laptop.stet, limits.stet, requests.stet and trail.stet first.
+The rules are the files at the top of site/src, apart from session.stet, which has the state, and app.stet, which lays out the views in site/src/views. The address, starting over and Undo are in site/src/session. Read laptop.stet, limits.stet, requests.stet and trail.stet first.
 
 The page uses Stet's look, icons, data table, zoomable frame, tabs, menus, popovers, dialog, toasts and shortcuts. It keeps the wait after H itself, since the shortcuts' own sequences time out and can't be shown. It leaves out the combobox, since the list's search already finds a model by name, the range slider, since shoppers come with an exact figure to type, and tooltips, since what a request costs has to show without a pointer. The map is drawn by hand, as there's no part for charts.

@@ -2,6 +2,8 @@ import widgets/toasts
 import ./catalog
 import ./links
 import ./session
+import ./session/starting_over
+import ./session/undo
 import ./trail { Trail }
 import ./views/comparison { Comparison }
 import ./views/deals { Deals }
@@ -22,10 +24,13 @@ claim never uses Trail.make except [session.make, links.read]
 
 // Nor does any go around the claims of starting over, Clear everything and Undo.
 claim never uses session.replace_trail except [
-  session.start_over,
-  session.clear_everything,
-  session.bring_back,
+  starting_over.start_over,
+  starting_over.clear_everything,
+  undo.bring_back,
 ]
+
+// Undo is offered only where a claim says which trail it has.
+claim never uses undo.offer_undo except [session.make, session.replace_trail]
 
 // Only confirming a field says that a limit rules nothing out.
 claim never uses words.too_loose except [limiter.confirm]
