@@ -1,5 +1,7 @@
 import test_tabs { css, open_tab, wait }
-import ./reading { click_each, first_model, limits_shown, shown_model }
+import ./addresses { longest_address, through_first }
+import ./driving { click_each }
+import ./reading { first_model, limits_shown, running, shown_model, stop_count }
 
 with test_tabs
 
@@ -53,34 +55,23 @@ test "pressing things at random never breaks the page" {
 
 test "a trail through the whole catalog ends with nothing left, and steps back" {
   set_time_limit(120s)
-  ids = List.filled_by(300, id => "{id}").join(".")
-  tab = open_tab("/?trail={ids}")
-  expect tab.texts(css("#remaining")) == ["0"]
+  tab = open_tab(through_first(300))
+  expect running(tab) == "0"
   expect tab.texts(css("#feature-weight .catch"))
     == ["Only an earlier stop on your trail beats it."]
   tab.click("Back")
-  expect tab.texts(css("#remaining")) == ["1"]
+  expect running(tab) == "1"
 }
 
 test "Undo brings back a trail through the whole catalog" {
   set_time_limit(480s)
-  address = "/?trail={List.filled_by(300, id => "{id}").join(".")}.at-0"
+  address = "{through_first(300)}.at-0"
   tab = open_tab(address)
-  click_each(tab, each("Faster", "Start over|Gaming laptop").split('|').list())
-  expect tab.count(css(".stop")) <= 2
+  labels: List<Str> = each(["Faster"], ["Start over", "Gaming laptop"])
+  click_each(tab, labels)
+  expect stop_count(tab) <= 2
   tab.click("Undo")
-  expect tab.address() == address and tab.count(css(".stop")) == 300
-}
-
-// It goes through the whole catalog, with every limit changed at every stop.
-fn longest_address() -> Text {
-  stops = List.filled_by(300, id => {
-    (high, low) = (9999 - id, 1 + id % 2)
-    "{id}.price-max-{high}.weight-max-{high}_99.battery-min-0_{low}.screen-min-{low}"
-      + ".screen-max-{high}_9.speed-min-{low}.memory-min-{low}.storage-min-{low}"
-  })
-
-  "/?trail={stops.join(".")}.at-298"
+  expect tab.address() == address and stop_count(tab) == 300
 }
 
 test "a trail through the whole catalog keeps limits that all change at every stop" {
@@ -92,7 +83,7 @@ test "a trail through the whole catalog keeps limits that all change at every st
     "At least 1 pts", "At least 1 GB", "At least 1 GB",
   ]
   tab.click("Hold price")
-  expect tab.count(css(".stop")) == 299
+  expect stop_count(tab) == 299
   tab.click("Undo")
   expect tab.address() == address
 }

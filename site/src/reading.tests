@@ -1,8 +1,6 @@
-// Helpers for the page tests. The models and counts that those expect were worked out apart from
-// this code, from a printout of the catalog.
-import test_tabs { BrowserTab, css }
-import ./limits { Bound }
-import ./words
+// What the page tests read from the page. The models and counts that they expect were worked out
+// apart from this code, from a printout of the catalog.
+import test_tabs { BrowserTab, css, role }
 
 pub const first_model = "Halden Loaf 14 Mk 2"
 
@@ -10,11 +8,17 @@ pub fn shown_model(tab: BrowserTab) -> Text { tab.texts(css("#current")).join(""
 
 pub fn notices(tab: BrowserTab) -> List<Text> { tab.texts(css("[data-kind] > :first-child")) }
 
-pub fn click_each(tab: BrowserTab, labels: [Str]) {
-  for label in labels { tab.click(label) }
-}
+// An Undo stays until it's pressed, the page is reloaded or the test lets its time pass.
+pub fn undos(tab: BrowserTab) -> Int { tab.count(role(:button, "Undo")) }
 
 pub fn running(tab: BrowserTab) -> Text { tab.texts(css("#remaining")).join("") }
+
+pub fn stop_count(tab: BrowserTab) -> Int { tab.count(css(".stop")) }
+
+// The titles of the features that are held, such as "Price".
+pub fn held(tab: BrowserTab) -> List<Text> {
+  tab.texts(css(".feature:has(.hold[aria-pressed=true]) .figure small"))
+}
 
 pub fn limits_shown(tab: BrowserTab) -> List<Text> { tab.texts(css(".limiter.set > button")) }
 
@@ -22,12 +26,4 @@ pub fn refusal(tab: BrowserTab) -> Text { tab.texts(css(".refusal")).join("") }
 
 pub fn page_shown(tab: BrowserTab) -> Text {
   tab.texts(css("[role=tabpanel] [aria-current]")).join("")
-}
-
-// The field stays open if this is refused.
-pub fn set_limit(tab: BrowserTab, bound: Bound, text: Str) {
-  field = words.field_label(bound)
-  if not tab.is_visible(field) { tab.click("Limit {bound.feature.name}") }
-  tab.type(field, text)
-  tab.press_in(field, "enter")
 }

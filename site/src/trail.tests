@@ -1,5 +1,6 @@
 import ./catalog
-import ./plain { PlainTrail, Snapshot }
+import ./converting { as_stop }
+import ./plain { PlainTrail }
 import ./presses { ModelId, Press, tour }
 import ./samples { brick, feather, middling, models, tiny, trim, twin }
 
@@ -63,12 +64,6 @@ test "the tightest figure comes from the candidates, or else from the model itse
   expect not trail.set_limit(:most_weight, 1190, models)
   expect trail.set_limit(:most_weight, 1200, models)
   expect trail.candidates(models).is_empty() and trail.tightest(:least_screen, models) == 120
-}
-
-fn as_stop(snapshot: Snapshot) -> Stop {
-  var set = Limits()
-  for bound, figure in snapshot.limits { set = set.changed(bound, figure) }
-  Stop { model: snapshot.model, request: snapshot.request, held: snapshot.holds(), limits: set }
 }
 
 fn compare_with_plain(first: Laptop, all: [Laptop], pressed: [Press]) {

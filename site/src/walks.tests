@@ -4,14 +4,16 @@ import random { Rng }
 import test_tabs { BrowserTab, css, open_tab, role, wait }
 import ./axes { Axis }
 import ./catalog
+import ./converting { as_stop }
 import ./dead_ends { Blame, DeadEnd }
+import ./driving { click_each, press_newest_undo, set_limit, take_way }
 import ./laptop { Feature, Kind, Laptop }
-import ./limits { Bound, Limit, Limits }
+import ./limits { Bound, Limit }
 import ./links
 import ./lost { Lost }
 import ./plain { PlainTrail, Snapshot }
 import ./presses { ModelId }
-import ./reading { click_each, limits_shown, notices, refusal, set_limit, shown_model }
+import ./reading { limits_shown, notices, refusal, running, shown_model, undos }
 import ./requests { Request }
 import ./trail { Move }
 import ./typing
@@ -76,7 +78,7 @@ fn use(tab: BrowserTab, trail: PlainTrail, control: Control) -> Move? {
     :way_out(n) => {
       feature = try choose(Feature.all.filter(it => not trail.now.ways_out(it).is_empty()), n)
       way = try choose(trail.now.ways_out(feature), n)
-      tab.click(css("#feature-{feature.name} .way", text: words.allow(way)))
+      take_way(tab, feature, words.allow(way))
       :allow(way)
     }
     :card(n) => {
@@ -203,14 +205,8 @@ fn read_wish(tab: BrowserTab, now: Snapshot, feature: Feature) {
   }
 }
 
-fn limits_of(now: Snapshot) -> Limits {
-  var set = Limits()
-  for bound, figure in now.limits { set = set.changed(bound, figure) }
-  set
-}
-
 fn read_limits(tab: BrowserTab, now: Snapshot) {
-  set = limits_of(now)
+  set = as_stop(now).limits
   expect limits_shown(tab) == Feature.all.filter_map(feature => words.limits_on(feature, set))
 }
 
@@ -238,7 +234,7 @@ fn read_footsteps(tab: BrowserTab, trail: PlainTrail) {
   expect tab.count(css(".stop.ahead")) == trail.ahead.size
   expect tab.is_disabled("Back") == trail.behind.is_empty()
   expect tab.is_disabled("Forward") == trail.ahead.is_empty()
-  expect tab.texts(css("#remaining")) == ["{trail.now.candidates().size}"]
+  expect running(tab) == "{trail.now.candidates().size}"
 }
 
 fn arrivals(stops: [Snapshot]) -> List<Text> {
@@ -322,9 +318,6 @@ fn read_page(tab: BrowserTab, trail: PlainTrail) {
   if tab.count(css(".atlas")) == 1 { read_map(tab, trail) } else { read_list(tab, trail.now) }
   read_address(tab, trail)
 }
-
-// No time passes in a walk, so an Undo stays until it's pressed or the page is reloaded.
-fn undos(tab: BrowserTab) -> Int { tab.count(role(:button, "Undo")) }
 
 fn walk(start: ModelId, controls: [Control]) {
   tab = open_tab("/?trail={start}")
@@ -446,10 +439,10 @@ test "however a step is made, a notice names just the holds that it lets go" {
   }
 
   for _ in 0..15 {
-    (held, n) = (trail.now.holds(), rng.below(300))
+    (were_held, n) = (trail.now.holds(), rng.below(300))
     steps: List<Control> = [:back, :back_key, :forward, :forward_key, :stop(n), :heading(n)]
     if use(tab, trail, steps[rng.below(steps.size)]) is some(move) { _ = trail.make(move) }
-    released = held.filter(feature => not trail.now.held.has(feature))
+    released = were_held.filter(feature => not trail.now.held.has(feature))
     shown = notices(tab)
     expect shown.size == min(released.size, 1)
     expect Feature.all.filter(feature => shown.join("").contains(feature.name)) == released
@@ -487,7 +480,7 @@ fn undo(tab: BrowserTab, left: Snapshot, reached: Snapshot) {
     plain.room(left.model, bound, to) > plain.room(left.model, bound, from)
   })
 
-  lost = Lost { holds: released, limits: eased, limits_now: limits_of(reached) }
+  lost = Lost { holds: released, limits: eased, limits_now: as_stop(reached).limits }
   var step_notices = List<Text>(), expected = "Your other trail is back."
   if not released.is_empty() { step_notices.push(words.holds_lost(0, lost)) }
   if not eased.is_empty() { step_notices.push(words.limits_lost(0, lost)) }
@@ -496,8 +489,7 @@ fn undo(tab: BrowserTab, left: Snapshot, reached: Snapshot) {
     expected += " {sentence[..1].upper_ascii()}{sentence[1..]}"
   }
 
-  for key in ["f8", "enter"] { tab.press(key) }
-  wait(500ms)
+  press_newest_undo(tab)
   expect shown_model(tab) == reached.model.name and notices(tab)[0] == expected
   read_limits(tab, reached)
 }

@@ -1,7 +1,7 @@
 import random
 import test_tabs { BrowserTab, css, open_tab, wait }
 import ../plain { score }
-import ../reading { click_each, shown_model }
+import ../reading { shown_model }
 
 with test_tabs
 

@@ -1,5 +1,6 @@
 import test_tabs { css, open_tab }
-import ../reading { click_each, first_model, shown_model }
+import ../driving { click_each }
+import ../reading { first_model, shown_model }
 
 with test_tabs
 

@@ -1,5 +1,6 @@
 import test_tabs { css, open_tab }
-import ../reading { click_each, shown_model }
+import ../driving { click_each }
+import ../reading { shown_model }
 
 with test_tabs
 

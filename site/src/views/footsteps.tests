@@ -1,16 +1,17 @@
 import test_tabs { css, open_tab }
-import ../reading { click_each, first_model, notices, shown_model }
+import ../driving { click_each }
+import ../reading { first_model, held, notices, running, shown_model }
 
 with test_tabs
 
 test "the trail lists each request, and the count of candidates follows it" {
   tab = open_tab("/")
   expect tab.is_disabled("Back") and tab.is_disabled("Forward")
-  expect tab.texts(css("#remaining")) == ["299"]
+  expect running(tab) == "299"
   tab.click("Hold price")
-  expect tab.texts(css("#remaining")) == ["103"]
+  expect running(tab) == "103"
   click_each(tab, ["Lighter", "Lighter"])
-  expect tab.texts(css("#remaining")) == ["92"]
+  expect running(tab) == "92"
   expect tab.texts(css(".stop small")) == ["1. Start", "2. Lighter", "3. Lighter"]
   expect tab.texts(css(".stop span"))
     == [first_model, "Marlow Porch 14 Mk 4", "Halden Loaf 14 Mk 6"]
@@ -22,7 +23,7 @@ test "stepping back restores the holds, the count and every offer" {
   offers = tab.texts(css(".feature"))
   click_each(tab, ["Lighter", "Hold price", "Hold battery", "Faster", "Stop 1: {first_model}"])
   expect tab.texts(css(".feature")) == offers
-  expect tab.texts(css("#remaining")) == ["103"]
+  expect running(tab) == "103"
 }
 
 test "Forward undoes Back, until something new is asked for" {
@@ -40,11 +41,11 @@ test "Back says that it has let go of a hold, and Forward brings it back with no
   notice = "Stop 2: weight isn't held at this stop."
   tab = open_tab("/?trail=43.weight.weight.hold-weight")
   tab.click("Back")
-  expect shown_model(tab) == "Halden Loaf 14 Mk 7" and tab.texts(css("#remaining")) == ["298"]
-  expect tab.count(css(".hold[aria-pressed=true]")) == 0
+  expect shown_model(tab) == "Halden Loaf 14 Mk 7" and running(tab) == "298"
+  expect held(tab).is_empty()
   expect notices(tab) == [notice]
   tab.click("Forward")
-  expect tab.attribute("Hold weight", "aria-pressed") == "true"
+  expect held(tab) == ["Weight"]
   expect notices(tab) == [notice]
 }
 

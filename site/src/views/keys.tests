@@ -1,8 +1,10 @@
 import random
 import test_tabs { BrowserTab, css, open_tab, wait }
+import ../addresses { three_holds }
 import ../catalog
+import ../driving { click_each, way_button }
 import ../plain { PlainTrail }
-import ../reading { click_each, first_model, notices, running, shown_model }
+import ../reading { first_model, held, notices, running, shown_model }
 
 with test_tabs
 
@@ -47,7 +49,7 @@ test "H waits for its number for as long as it takes, with or without Shift" {
   was_waiting = tab.is_visible(css(".waiting"))
   tab.press("1")
   expect tab.address() == "/?trail=43.hold-price"
-  expect shown_model(tab) == first_model and tab.texts(css("#remaining")) == ["103"]
+  expect shown_model(tab) == first_model and running(tab) == "103"
   expect was_waiting and not tab.is_visible(css(".waiting"))
 }
 
@@ -69,7 +71,7 @@ test "a number that's kept down after H holds once, and asks only when it's pres
   tab.press("h")
   keep_down(tab, "2", 3)
   expect tab.texts(css(".stop span")) == [first_model] and running(tab) == "125"
-  expect tab.attribute("Hold weight", "aria-pressed") == "true"
+  expect held(tab) == ["Weight"]
   tab.press("2")
   expect shown_model(tab) == "Halden Loaf 14 Mk 7" and running(tab) == "111"
 }
@@ -100,7 +102,7 @@ test "a number that's kept down after H lets go of a hold once, with no notice" 
   expect tab.address() == "/?trail=43" and running(tab) == "299" and notices(tab).is_empty()
 }
 
-type Deed = h | shift_h | number | escape | other_key | pause | back | forward | wish | hold
+type Input = h | shift_h | number | escape | other_key | pause | back | forward | wish | hold
 
 test "a number holds just while the page shows that it's waiting, whatever came between" {
   set_time_limit(120s)
@@ -109,8 +111,8 @@ test "a number holds just while the page shows that it's waiting, whatever came 
   tab = open_tab("/")
   for _ in 0..40 {
     feature = Feature.all[rng.below(Feature.all.size)]
-    deed = Deed.all[rng.below(Deed.all.size)]
-    match deed {
+    input = Input.all[rng.below(Input.all.size)]
+    match input {
       :h => tab.press("h")
       :shift_h => tab.press("shift+h")
       :number => tab.press("{Int(feature) + 1}")
@@ -123,7 +125,7 @@ test "a number holds just while the page shows that it's waiting, whatever came 
       :hold => tab.click("Hold {feature.name}")
     }
 
-    move: Move? = match deed {
+    move: Move? = match input {
       :number if is_due => :toggle_hold(feature)
       :number | :wish => :ask(:better(feature))
       :hold => :toggle_hold(feature)
@@ -132,8 +134,8 @@ test "a number holds just while the page shows that it's waiting, whatever came 
       else => none
     }
 
-    if deed is :h | :shift_h { is_due = true }
-    if deed == :escape or (move is some(made) and trail.make(made)) { is_due = false }
+    if input is :h | :shift_h { is_due = true }
+    if input == :escape or (move is some(made) and trail.make(made)) { is_due = false }
     read_back(tab, trail, is_due)
   }
 }
@@ -141,8 +143,7 @@ test "a number holds just while the page shows that it's waiting, whatever came 
 fn read_back(tab: BrowserTab, trail: PlainTrail, is_due: Bool) {
   expect tab.is_visible(css(".waiting")) == is_due
   expect shown_model(tab) == trail.now.model.name
-  expect tab.texts(css(".feature:has([aria-pressed=true]) .figure small"))
-    == trail.now.holds().map(held => "{words.title(held)}")
+  expect held(tab) == trail.now.holds().map(feature => "{words.title(feature)}")
 }
 
 test "a press either changes one hold or makes requests, however the keys repeat and overlap" {
@@ -179,10 +180,10 @@ test "a press either changes one hold or makes requests, however the keys repeat
 }
 
 test "Enter that's kept down on a way out lets go of the hold, and doesn't make the request" {
-  tab = open_tab("/?trail=43.hold-price.weight.weight.hold-battery.hold-speed")
-  tab.focus(css("#feature-weight .way", text: "Allow $1,149"))
+  tab = open_tab(three_holds)
+  tab.focus(way_button(:weight, "Allow $1,149"))
   keep_down(tab, "enter", 3)
-  expect tab.attribute("Hold price", "aria-pressed") == "false" and tab.is_focused("Lighter")
+  expect held(tab) == ["Battery", "Speed"] and tab.is_focused("Lighter")
   expect shown_model(tab) == "Halden Loaf 14 Mk 6"
 }
 

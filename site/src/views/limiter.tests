@@ -1,8 +1,9 @@
 import test_tabs { css, open_tab, wait }
+import ../driving { click_each, set_limit, take_way }
 import ../limits { Limits }
 import ../plain
 import ../reading {
-  click_each, first_model, limits_shown, notices, refusal, running, set_limit, shown_model,
+  first_model, held, limits_shown, notices, refusal, running, shown_model, stop_count,
 }
 
 with test_tabs
@@ -10,7 +11,7 @@ with test_tabs
 test "a budget doesn't tighten as the price falls" {
   tab = open_tab("/")
   set_limit(tab, :most_price, "$1,200")
-  expect shown_model(tab) == first_model and tab.count(css(".stop")) == 1 and running(tab) == "136"
+  expect shown_model(tab) == first_model and stop_count(tab) == 1 and running(tab) == "136"
   click_each(tab, ["Cheaper", "Cheaper"])
   expect tab.texts(css("#current, #feature-price .figure b")) == ["Oddy Daybook 13 Mk 2", "$849"]
   click_each(tab, ["Faster", "Faster"])
@@ -47,7 +48,7 @@ test "a limit that nothing in the running meets is refused, with the tightest fi
   expect refusal(tab).ends_with(" $699.") and tab.address() == "/?trail=43.hold-speed"
   set_limit(tab, :most_price, "699")
   expect shown_model(tab) == "Tuppence Plus 13 Mk 3" and running(tab) == "0"
-  expect tab.attribute("Hold speed", "aria-pressed") == "true"
+  expect held(tab) == ["Speed"]
 }
 
 test "a figure that every laptop meets is set, with a notice that it rules nothing out" {
@@ -109,7 +110,7 @@ test "a link, a step, starting over, Undo and a way out bring such a limit witho
   expect notices(tab) == ["Your other trail is back."]
 
   tab.visit("/?trail=54.hold-memory")
-  tab.click(css("#feature-price .way", text: "Allow 4 GB of memory"))
+  take_way(tab, :price, "Allow 4 GB of memory")
   expect limits_shown(tab) == ["At least 4 GB"] and notices(tab).is_empty()
 }
 
@@ -120,14 +121,14 @@ test "what isn't a figure is refused beside its field, and changes nothing" {
   for text in ["1,5", "1.234"] {
     set_limit(tab, :most_weight, text)
     expect refusal(tab) == "Type a number above 0 and below 10,000, with two decimals at most."
-    expect tab.count(css(".stop")) == 1 and running(tab) == "299" and tab.address() == address
+    expect stop_count(tab) == 1 and running(tab) == "299" and tab.address() == address
   }
 
   tab.press("escape")
   for text in ["0", "-5", "999.50", "10000", "cheap"] {
     set_limit(tab, :most_price, text)
     expect refusal(tab) == "Type a number above 0 and below 10,000, with no decimals."
-    expect tab.count(css(".stop")) == 1 and running(tab) == "299" and tab.address() == address
+    expect stop_count(tab) == 1 and running(tab) == "299" and tab.address() == address
   }
 }
 
@@ -152,9 +153,9 @@ test "the stops that a limit drops can be got back" {
   tab = open_tab(address)
   set_limit(tab, :least_storage, "1000")
   expect shown_model(tab) == "Halden Loaf 14 Mk 7"
-  expect tab.count(css(".stop")) == 2 and running(tab) == "123"
+  expect stop_count(tab) == 2 and running(tab) == "123"
   tab.click("Undo")
-  expect tab.address() == address and tab.count(css(".stop")) == 4 and limits_shown(tab).is_empty()
+  expect tab.address() == address and stop_count(tab) == 4 and limits_shown(tab).is_empty()
 }
 
 test "confirming what's already so keeps the stops ahead" {
@@ -169,11 +170,11 @@ test "a figure that rules nothing out drops the stops ahead only if it's a new o
   address = "/?trail=43.storage-min-1.weight.at-0"
   tab = open_tab(address)
   set_limit(tab, :least_storage, "1")
-  expect tab.count(css(".stop")) == 2 and not tab.is_visible("Undo")
+  expect stop_count(tab) == 2 and not tab.is_visible("Undo")
   expect notices(tab) == ["Every laptop meets “At least 1 GB”, so it rules nothing out."]
   wait(1m)
   set_limit(tab, :least_storage, "2")
-  expect tab.count(css(".stop")) == 1
+  expect stop_count(tab) == 1
   expect notices(tab) == [
     "The stops ahead were cleared.",
     "Every laptop meets “At least 2 GB”, so it rules nothing out.",
@@ -189,7 +190,7 @@ test "a limit that's refused keeps the stops ahead, with no notice" {
   tab = open_tab(address)
   set_limit(tab, :most_weight, ".8")
   expect refusal(tab) == "Nothing in the running meets that. The tightest you can set is 0.85 kg."
-  expect tab.count(css(".stop")) == 3 and tab.address() == address
+  expect stop_count(tab) == 3 and tab.address() == address
   expect running(tab) == "298" and notices(tab).is_empty()
 }
 

@@ -1,5 +1,6 @@
 import test_tabs { BrowserTab, css, open_tab, role, wait }
-import ../reading { click_each, page_shown, set_limit, shown_model }
+import ../driving { click_each, set_limit }
+import ../reading { held, page_shown, shown_model }
 
 with test_tabs
 
@@ -45,7 +46,7 @@ test "a request takes the list back to its first page" {
     == ["Marlow Porch 14 Mk 4", "Halden Loaf 14 Mk 6", "Halden Loaf 14 Mk 8"]
 }
 
-fn model_and_holds(tab: BrowserTab) -> List<Text> { tab.texts(css("#current, .hold")) }
+fn model_and_holds(tab: BrowserTab) -> List<Text> { [shown_model(tab)] + held(tab) }
 
 test "the list goes to its first page just when the model or the holds change, and keeps the rest" {
   set_time_limit(120s)
@@ -57,17 +58,18 @@ test "the list goes to its first page just when the model or the holds change, a
   tab.click(role(:button, "Speed"))
 
   // Nothing is lighter than the first stop, so the first two change nothing.
-  for labels in [
-    "Lighter", css(".stop[aria-current]"), "Forward", "Back", "Cheaper", "Hold screen",
-    "Hold screen", css(".deal:first-child"), css("tbody tr:first-child .link"), "Copy link",
-    css("th:nth-child(2) .heading"), "Start over|Gaming laptop", "Undo",
-  ] {
+  turns: List<List<Text>> = [
+    ["Lighter"], [css(".stop[aria-current]")], ["Forward"], ["Back"], ["Cheaper"], ["Hold screen"],
+    ["Hold screen"], [css(".deal:first-child")], [css("tbody tr:first-child .link")], ["Copy link"],
+    [css("th:nth-child(2) .heading")], ["Start over", "Gaming laptop"], ["Undo"],
+  ]
+  for labels in turns {
     tab.click("Page 2")
     before = model_and_holds(tab)
 
     // Earlier offers of Undo go first.
-    if labels != "Undo" { wait(1m) }
-    click_each(tab, labels.split('|').list())
+    if labels != ["Undo"] { wait(1m) }
+    click_each(tab, labels)
     expect page_shown(tab) == if model_and_holds(tab) == before { "2" } else { "1" }
     expect tab.value(search) == "Mk"
     expect tab.texts(css("tbody .link")).all(name => name.contains("Mk"))

@@ -1,7 +1,8 @@
 import random
 import test_tabs { BrowserTab, css, open_tab, role }
+import ../driving { click_each, set_limit }
 import ../laptop { Feature }
-import ../reading { click_each, page_shown, set_limit }
+import ../reading { page_shown }
 import ../words
 
 with test_tabs
@@ -44,10 +45,10 @@ fn change_setting(tab: BrowserTab, setting: Setting, feature: Feature) {
   }
 }
 
-type Deed = nothing | ask | ask_and_step_back | hold | limit | start_over
+type TrailChange = nothing | ask | ask_and_step_back | hold | limit | start_over
 
-fn change_trail(tab: BrowserTab, deed: Deed, feature: Feature) {
-  match deed {
+fn change_trail(tab: BrowserTab, change: TrailChange, feature: Feature) {
+  match change {
     :nothing => return
     :ask => tab.click(words.wish(feature))
     :ask_and_step_back => click_each(tab, ["Cheaper", "Back"])
@@ -60,12 +61,12 @@ fn change_trail(tab: BrowserTab, deed: Deed, feature: Feature) {
 test "after any look at the map, the list is just like one that was never left" {
   set_time_limit(240s)
   var rng = random.new(each(0..2)), axes = (Feature.price, Feature.weight)
-  var settings = Setting.all.map(it => it), deeds = Deed.all.map(it => it)
+  var settings = Setting.all.map(it => it), changes = TrailChange.all.map(it => it)
   rng.shuffle(edit settings)
-  rng.shuffle(edit deeds)
+  rng.shuffle(edit changes)
   (staying, switching) = (open_tab("/?trail=43"), open_tab("/?trail=43"))
   for tab in [staying, switching] { tab.click("List") }
-  for turn, deed in deeds {
+  for turn, change in changes {
     feature = Feature.all[rng.below(Feature.all.size)]
     for tab in [staying, switching] {
       change_setting(tab, settings[turn % settings.size], feature)
@@ -73,7 +74,7 @@ test "after any look at the map, the list is just like one that was never left" 
     }
 
     switching.click("Map")
-    for tab in [staying, switching] { change_trail(tab, deed, feature) }
+    for tab in [staying, switching] { change_trail(tab, change, feature) }
     expect switching.value("Across") == axes.0.name and switching.value("Up") == axes.1.name
     axes = (feature, Feature.all[rng.below(Feature.all.size)])
     switching.type("Across", axes.0.name)

@@ -1,5 +1,7 @@
 import test_tabs { BrowserTab, css, open_tab, wait }
-import ../reading { click_each, first_model, limits_shown, notices, running, shown_model }
+import ../addresses { three_holds }
+import ../driving { click_each, press_newest_undo, take_way }
+import ../reading { first_model, held, limits_shown, notices, running, shown_model, stop_count }
 
 with test_tabs
 
@@ -7,7 +9,7 @@ test "starting over clears the trail and the holds, and can be undone" {
   tab = open_tab("/?trail=43.hold-price.weight")
   click_each(tab, ["Start over", "Gaming laptop"])
   expect tab.texts(css(".caption .eyebrow")) == ["Gaming laptop"]
-  expect tab.count(css(".stop")) == 1 and tab.texts(css("#remaining")) == ["299"]
+  expect stop_count(tab) == 1 and running(tab) == "299"
   expect not tab.address().contains("hold")
   tab.click("Undo")
   expect shown_model(tab) == "Marlow Porch 14 Mk 4"
@@ -35,11 +37,8 @@ test "when two Undos are on offer at once, each keeps its own trail" {
   second = tab.address()
   click_each(tab, ["Start over", "Budget laptop"])
 
-  // F8 goes to the newest one.
   for address in [second, "/?trail=43.weight"] {
-    tab.press("f8")
-    tab.press("enter")
-    wait(1s)
+    press_newest_undo(tab)
     expect tab.address() == address
   }
 }
@@ -55,7 +54,7 @@ const limits_kept = "Your trail was cleared. Your limits are kept."
 
 fn expect_start(tab: BrowserTab, model: Str, limits: [Text], count: Str) {
   expect shown_model(tab) == model and tab.texts(css(".stop small")) == ["1. Start"]
-  expect tab.count(css(".hold[aria-pressed=true]")) == 0
+  expect held(tab).is_empty()
   expect limits_shown(tab) == limits and running(tab) == count
 }
 
@@ -76,9 +75,9 @@ test "starting over keeps a limit but not a hold, and Undo brings back both" {
   click_each(tab, ["Start over", "Gaming laptop"])
   expect_start(tab, "Brack Wyvern 16 Mk 4", ["At most $2,000"], "246")
   tab.click("Undo")
-  expect tab.address() == address and tab.count(css(".stop")) == 2
+  expect tab.address() == address and stop_count(tab) == 2
   expect shown_model(tab) == "Marlow Porch 14 Mk 4" and running(tab) == "90"
-  expect tab.attribute("Hold weight", "aria-pressed") == "true"
+  expect held(tab) == ["Weight"]
 }
 
 test "only the present stop's limits are kept" {
@@ -111,8 +110,8 @@ test "several limits are kept through starting over twice" {
 }
 
 test "a limit that a way out set is kept" {
-  tab = open_tab("/?trail=43.hold-price.weight.weight.hold-battery.hold-speed")
-  tab.click(css("#feature-weight .way", text: "Allow $1,149"))
+  tab = open_tab(three_holds)
+  take_way(tab, :weight, "Allow $1,149")
   click_each(tab, ["Start over", "Everyday laptop"])
   expect_start(tab, "Halden Loaf 14 Mk 4", ["At most $1,149"], "128")
 }
@@ -162,7 +161,7 @@ test "Clear everything gives what a first visit shows, and can be undone" {
   expect tab.texts(css("[role=menuitem]")).last() == "Clear everything"
   tab.click("Clear everything")
   expect tab.texts(css(".stop span")) == [first_model] and running(tab) == "299"
-  expect limits_shown(tab).is_empty() and tab.count(css(".hold[aria-pressed=true]")) == 0
+  expect limits_shown(tab).is_empty() and held(tab).is_empty()
   expect notices(tab) == ["Your trail was cleared."] and tab.address() == "/?trail=43"
   if each(true, false) {
     tab.click("Undo")

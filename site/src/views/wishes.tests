@@ -1,5 +1,7 @@
 import test_tabs { BrowserTab, css, open_tab }
-import ../reading { click_each, limits_shown, notices, refusal, running, set_limit, shown_model }
+import ../addresses { three_holds }
+import ../driving { click_each, set_limit, take_way }
+import ../reading { held, limits_shown, notices, refusal, running, shown_model, stop_count }
 
 with test_tabs
 
@@ -55,7 +57,7 @@ test "with the price held, no press of Lighter costs more" {
     expect tab.texts(css("#feature-price .figure b")) == [price]
   }
 
-  expect tab.attribute("Hold price", "aria-pressed") == "true"
+  expect held(tab) == ["Price"]
 }
 
 test "a hold that's pressed twice is let go" {
@@ -79,20 +81,10 @@ fn dead_end(tab: BrowserTab, feature: Feature) -> List<Text> {
   tab.texts(css("#dead-end-{feature.name} > *"))
 }
 
-fn take_way(tab: BrowserTab, feature: Feature, label: Str) {
-  tab.click(css("#feature-{feature.name} .way", text: label))
-}
-
-fn held(tab: BrowserTab) -> List<Text> {
-  tab.texts(css(".feature:has([aria-pressed=true]) .figure small"))
-}
-
 test "a button that limits leave with no answer counts the models, and offers ways out" {
   tab = open_tab("/?trail=43.weight-max-1_2.price-max-800")
   expect dead_end(tab, :speed) == ["Your limits rule out 229 models.", "Allow $949", "Allow 1.3 kg"]
 }
-
-const three_holds = "/?trail=43.hold-price.weight.weight.hold-battery.hold-speed"
 
 test "a way out turns a hold into a limit, and leaves the request to be made" {
   tab = open_tab(three_holds)
@@ -191,7 +183,7 @@ test "a double click doesn't land on the way out or the request that has just ap
   tab = open_tab(stuck)
   box = tab.bounding_box(way)
   tab.double_click(way)
-  expect tab.count(css(".stop")) == 4 and tab.count(way) == 0
+  expect stop_count(tab) == 4 and tab.count(way) == 0
 
   tab.visit("/?trail=43.weight-max-1_2.price-max-800.price-max-949")
   button = tab.bounding_box("Faster")
