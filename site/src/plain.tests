@@ -75,6 +75,10 @@ pub fn Snapshot.candidates(self) -> List<Laptop> {
   left
 }
 
+pub fn Snapshot.nearest_first(self) -> List<Laptop> {
+  @candidates().sorted_by(other => unlikeness(@model, other))
+}
+
 pub fn Snapshot.matches(self, request: Request) -> List<Laptop> {
   var left = @candidates()
   match request {

@@ -1,5 +1,9 @@
-import test_tabs { css, open_tab }
+import random
+import test_tabs { css, open_tab, wait }
+import ../controls { Control, use }
 import ../driving { click_each }
+import ../laptop { Feature }
+import ../plain { PlainTrail }
 import ../reading { first_model, held, notices, running, shown_model }
 
 with test_tabs
@@ -71,4 +75,27 @@ test "a step that only adds or tightens limits has no notice" {
   tab = open_tab("/?trail=43.price-max-1200.price-max-800.memory-min-4.at-0")
   tab.click("Forward")
   expect notices(tab).is_empty()
+}
+
+test "however a step is made, a notice names just the holds that it lets go" {
+  set_time_limit(120s)
+  var rng = random.new(each(0..3)), trail = PlainTrail(catalog.most_typical, catalog.models)
+  tab = open_tab("/")
+  for turn in 0..15 {
+    feature = Feature.all[rng.below(Feature.all.size)]
+    control: Control = if turn % 3 == 0 { :wish(feature) } else { :hold(feature) }
+    use(tab, edit trail, control)
+    expect notices(tab).is_empty()
+  }
+
+  for _ in 0..15 {
+    (were_held, n) = (trail.now.holds(), rng.below(300))
+    steps: List<Control> = [:back, :back_key, :forward, :forward_key, :stop(n), :heading(n)]
+    use(tab, edit trail, steps[rng.below(steps.size)])
+    released = were_held.filter(feature => not trail.now.held.has(feature))
+    shown = notices(tab)
+    expect shown.size == min(released.size, 1)
+    expect Feature.all.filter(feature => shown.join("").contains(feature.name)) == released
+    wait(1m)
+  }
 }
