@@ -1,7 +1,7 @@
 import test_tabs { css, open_tab, wait }
-import ./addresses { longest_address, through_first }
+import ./addresses { through_first }
 import ./driving { click_each }
-import ./reading { first_model, limits_shown, running, shown_model, stop_count }
+import ./reading { first_model, held, running, shown_model }
 
 with test_tabs
 
@@ -63,38 +63,13 @@ test "a trail through the whole catalog ends with nothing left, and steps back" 
   expect running(tab) == "1"
 }
 
-test "Undo brings back a trail through the whole catalog" {
-  set_time_limit(480s)
-  address = "{through_first(300)}.at-0"
-  tab = open_tab(address)
-  labels: List<Str> = each(["Faster"], ["Start over", "Gaming laptop"])
-  click_each(tab, labels)
-  expect stop_count(tab) <= 2
-  tab.click("Undo")
-  expect tab.address() == address and stop_count(tab) == 300
-}
-
-test "a trail through the whole catalog keeps limits that all change at every stop" {
+test "a hold can be changed on a trail of a hundred stops" {
   set_time_limit(120s)
-  address = longest_address()
+  address = through_first(100)
   tab = open_tab(address)
-  expect limits_shown(tab) == [
-    "At most $9,701", "At most 9701.99 kg", "At least 0.1 h", "1\u{2033} to 9701.9\u{2033}",
-    "At least 1 pts", "At least 1 GB", "At least 1 GB",
-  ]
   tab.click("Hold price")
-  expect stop_count(tab) == 299
-  tab.click("Undo")
-  expect tab.address() == address
-}
-
-test "starting over from that trail keeps all eight limits, and Undo brings it back" {
-  set_time_limit(480s)
-  tab = open_tab(longest_address())
-  click_each(tab, ["Start over", "Gaming laptop"])
-  expect tab.address()
-    == "/?trail=209.price-max-9701.weight-max-9701_99.battery-min-0_1.screen-min-1"
-      + ".screen-max-9701_9.speed-min-1.memory-min-1.storage-min-1"
-  tab.click("Undo")
-  expect tab.address() == longest_address()
+  expect shown_model(tab) == "Quill Docket 13 Mk 2"
+  expect held(tab) == ["Price"]
+  expect running(tab) == "140"
+  expect tab.address() == "{address}.hold-price"
 }

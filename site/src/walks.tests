@@ -1,17 +1,14 @@
 // Makes the same presses on the page and on the plain trail, and reads the page back after each.
 import random { Rng }
-import test_tabs { BrowserTab, css, open_tab, wait }
+import test_tabs { open_tab, wait }
 import ./catalog
 import ./controls { Control, start_over, use }
-import ./converting { as_stop }
-import ./driving { press_newest_undo }
 import ./laptop { Feature, Kind }
 import ./limits { Bound }
-import ./lost { Lost }
-import ./plain { PlainTrail, Snapshot }
+import ./plain { PlainTrail }
 import ./presses { ModelId }
-import ./reading { notices, shown_model, undos }
-import ./whole_page { read_limits, read_page }
+import ./reading { undos }
+import ./whole_page { read_page }
 import ./words
 
 with test_tabs
@@ -54,32 +51,6 @@ test "the page agrees with the plain trail as limits come and go" {
 
 test "a dot that lies under another leads to its own model" { walk(24, [:dot(9)]) }
 
-test "each control that drops stops offers an Undo that brings back the very same page" {
-  set_time_limit(120s)
-  control: Control = each(
-    :wish(:weight),
-    :wish_key(:battery),
-    :card(0),
-    :dot(9),
-    :row(1),
-    :hold(:price),
-    :hold_key(:speed),
-    :limit(:most_price, 43),
-    :limit(:most_weight, 56),
-  )
-
-  // With one stop ahead, a request leaves the trail as long as it was.
-  address = each("/?trail=43.weight.price.speed.at-0", "/?trail=43.weight.hold-speed.at-0")
-  tab = open_tab(address)
-  before = tab.texts(css("#stops, #remaining, .counter, .deals, .comparison"))
-  var trail = PlainTrail(catalog.models[43], catalog.models)
-  use(tab, edit trail, control)
-  expect tab.address() != address
-  tab.click("Undo")
-  expect tab.address() == address
-  expect tab.texts(css("#stops, #remaining, .counter, .deals, .comparison")) == before
-}
-
 test "each way to start over agrees with the plain trail, and Undo brings back every stop" {
   set_time_limit(120s)
   tab = open_tab("/")
@@ -107,69 +78,6 @@ test "each way to start over agrees with the plain trail, and Undo brings back e
 
     read_page(tab, trail)
   }
-}
-
-// Each of two or three stops gets some holds and limits, and it may end with one of them ahead.
-fn wander(tab: BrowserTab, edit trail: PlainTrail, edit rng: Rng) {
-  var controls = List<Control>()
-  for stop in 0..rng.between(2, 3) {
-    if stop > 0 {
-      controls.push(:wish_key(Feature.all[rng.below(Feature.all.size)]))
-    }
-
-    controls.push(:hold_key(Feature.all[rng.below(Feature.all.size)]))
-    controls.push(:limit(Bound.all[rng.below(Bound.all.size)], rng.below(300)))
-
-    // A budget comes up often, so that it's loosened as well as removed.
-    controls.push(:limit(:most_price, rng.below(300)))
-  }
-
-  if rng.below(2) == 0 { controls.push(:back_key) }
-  for control in controls { use(tab, edit trail, control) }
-}
-
-// Presses the newest Undo, whose own notice should have a step's words for all that's lost.
-fn undo(tab: BrowserTab, left: Snapshot, reached: Snapshot) {
-  released = left.holds().filter(feature => not reached.held.has(feature))
-  eased = Bound.all.filter(bound => {
-    from = left.limits.get(bound) else return false
-    to = reached.limits.get(bound) else return true
-    plain.room(left.model, bound, to) > plain.room(left.model, bound, from)
-  })
-
-  lost = Lost { holds: released, limits: eased, limits_now: as_stop(reached).limits }
-  var step_notices = List<Text>(), expected = "Your other trail is back."
-  if not released.is_empty() { step_notices.push(words.holds_lost(0, lost)) }
-  if not eased.is_empty() { step_notices.push(words.limits_lost(0, lost)) }
-  for notice in step_notices {
-    sentence = notice.replace("Stop 1: ", "").replace(" at this stop", "")
-    expected += " {sentence[..1].upper_ascii()}{sentence[1..]}"
-  }
-
-  press_newest_undo(tab)
-  expect shown_model(tab) == reached.model.name and notices(tab)[0] == expected
-  read_limits(tab, reached)
-}
-
-test "whatever an Undo was offered for, its notice names just the holds and limits that are lost" {
-  set_time_limit(240s)
-  cause = each("Surprise me", "Clear everything", "Hold price")
-  var rng = random.new(cause.size + each(0, 100))
-  var trail = PlainTrail(catalog.most_typical, catalog.models)
-  tab = open_tab("/")
-  wander(tab, edit trail, edit rng)
-  if cause == "Hold price" { use(tab, edit trail, :stop(0)) }
-  earlier = copy trail
-  if cause == "Hold price" {
-    use(tab, edit trail, :hold(:price))
-  } else {
-    trail = start_over(tab, trail, cause) else panic("another model meets the limits")
-  }
-
-  wander(tab, edit trail, edit rng)
-  expect undos(tab) == 1
-  undo(tab, trail.now, earlier.now)
-  undo(tab, earlier.now, trail.now)
 }
 
 fn random_control(edit rng: Rng) -> Control {

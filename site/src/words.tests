@@ -55,12 +55,38 @@ test "the holds that a step lets go are listed in a sentence" {
 }
 
 test "Undo's notice has a sentence for the holds, and then one for the limits" {
+  expect undone(only_holds([])) == "Your other trail is back."
   expect undone(only_holds([:price, :speed]))
     == "Your other trail is back. Price and speed aren't held."
   limits_now = Limits().changed(:least_memory, 8)
   expect undone(Lost { holds: [:battery], limits: [:least_screen, :least_memory], limits_now })
     == "Your other trail is back. Battery isn't held. The screen's “at least” limit is off"
       + " and the memory limit is loosened to 8 GB."
+}
+
+test "a step and Undo name each lost hold in the same words" (feature: Feature) {
+  lost = only_holds([feature])
+  expect holds_lost(0, lost) == "Stop 1: {feature.name} isn't held at this stop."
+  expect undone(lost) == "Your other trail is back. {title(feature)} isn't held."
+}
+
+test "a step and Undo name each lost limit in the same words" (is_off: Bool) {
+  cases: List<(Bound, Int, Text, Text)> = [
+    (:most_price, 1200, "price limit", "$1,200"),
+    (:most_weight, 900, "weight limit", "0.9 kg"),
+    (:least_battery, 498, "battery limit", "8.3 h"),
+    (:least_screen, 150, "screen's “at least” limit", "15\u{2033}"),
+    (:most_screen, 133, "screen's “at most” limit", "13.3\u{2033}"),
+    (:least_speed, 105, "speed limit", "105 pts"),
+    (:least_memory, 24, "memory limit", "24 GB"),
+    (:least_storage, 1100, "storage limit", "1100 GB"),
+  ]
+  for (bound, amount, name, shown) in cases {
+    (now, fate) = if is_off { (none, "off") } else { (some(amount), "loosened to {shown}") }
+    lost = Lost { holds: [], limits: [bound], limits_now: Limits().changed(bound, now) }
+    expect limits_lost(0, lost) == "Stop 1: the {name} is {fate} at this stop."
+    expect undone(lost) == "Your other trail is back. The {name} is {fate}."
+  }
 }
 
 test "a count names each gain and each loss, with the verb that it takes" {

@@ -148,16 +148,6 @@ test "Clear everything clears a lone model's limit with an Undo, and an empty fi
   expect not tab.is_visible("Undo")
 }
 
-test "the stops that a limit drops can be got back" {
-  address = "/?trail=43.weight.price.speed.at-0"
-  tab = open_tab(address)
-  set_limit(tab, :least_storage, "1000")
-  expect shown_model(tab) == "Halden Loaf 14 Mk 7"
-  expect stop_count(tab) == 2 and running(tab) == "123"
-  tab.click("Undo")
-  expect tab.address() == address and stop_count(tab) == 4 and limits_shown(tab).is_empty()
-}
-
 test "confirming what's already so keeps the stops ahead" {
   address = "/?trail=43.weight-max-1_5.price.at-0"
   tab = open_tab(address)

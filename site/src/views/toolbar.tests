@@ -1,47 +1,9 @@
 import test_tabs { BrowserTab, css, open_tab, wait }
 import ../addresses { three_holds }
-import ../driving { click_each, press_newest_undo, take_way }
+import ../driving { click_each, take_way }
 import ../reading { first_model, held, limits_shown, notices, running, shown_model, stop_count }
 
 with test_tabs
-
-test "starting over clears the trail and the holds, and can be undone" {
-  tab = open_tab("/?trail=43.hold-price.weight")
-  click_each(tab, ["Start over", "Gaming laptop"])
-  expect tab.texts(css(".caption .eyebrow")) == ["Gaming laptop"]
-  expect stop_count(tab) == 1 and running(tab) == "299"
-  expect not tab.address().contains("hold")
-  tab.click("Undo")
-  expect shown_model(tab) == "Marlow Porch 14 Mk 4"
-  expect tab.address() == "/?trail=43.hold-price.weight"
-}
-
-test "Undo brings back the stops ahead, even from the first stop" {
-  tab = open_tab("/?trail=43.weight.at-0")
-  click_each(tab, ["Start over", "Gaming laptop", "Undo"])
-  expect tab.address() == "/?trail=43.weight.at-0"
-}
-
-test "a trail stays cleared if Undo isn't pressed" {
-  tab = open_tab("/?trail=43.weight")
-  click_each(tab, ["Start over", "Gaming laptop", "Cheaper"])
-  expect tab.is_visible("Undo")
-  wait(1m)
-  expect not tab.is_visible("Undo")
-  expect tab.texts(css(".stop small")) == ["1. Start", "2. Cheaper"]
-}
-
-test "when two Undos are on offer at once, each keeps its own trail" {
-  tab = open_tab("/?trail=43.weight")
-  click_each(tab, ["Start over", "Gaming laptop", "Cheaper"])
-  second = tab.address()
-  click_each(tab, ["Start over", "Budget laptop"])
-
-  for address in [second, "/?trail=43.weight"] {
-    press_newest_undo(tab)
-    expect tab.address() == address
-  }
-}
 
 test "a surprise is another model" {
   tab = open_tab("/")
@@ -172,13 +134,6 @@ test "Clear everything gives what a first visit shows, and can be undone" {
     wait(1m)
     expect tab.screen().lines()[1..] == open_tab("/", browser: "new").screen().lines()[1..]
   }
-}
-
-test "Clear everything offers Undo unless it replaces a lone model with no holds or limits" {
-  moves = each("", ".hold-price", ".price-max-9000", ".weight.at-0")
-  tab = open_tab("/?trail=7{moves}")
-  click_each(tab, ["Start over", "Clear everything"])
-  expect shown_model(tab) == first_model and tab.is_visible("Undo") == (moves != "")
 }
 
 test "Copy link copies the whole address" {

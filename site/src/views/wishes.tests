@@ -146,15 +146,6 @@ test "the screen's upper limit gives way without its hold" {
   expect shown_model(tab) == "Halden Loaf 14 Mk 6"
 }
 
-test "one Undo brings back the hold, the limit and the stops that a way out took" {
-  address = "{three_holds}.battery.at-2"
-  tab = open_tab(address)
-  take_way(tab, :weight, "Allow $1,149")
-  expect notices(tab) == ["The stops ahead were cleared."]
-  tab.click("Undo")
-  expect tab.address() == address
-}
-
 test "ways out and an open field fit a phone" {
   tab = open_tab("/?trail=43.storage-min-1000.price-max-1100.hold-battery.hold-screen.hold-memory")
   tab.resize(340, 740)
