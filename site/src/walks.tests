@@ -1,15 +1,14 @@
 // Makes the same presses on the page and on the plain trail, and reads the page back after each.
 import random { Rng }
-import test_tabs { open_tab, wait }
+import test_tabs { open_tab }
 import ./catalog
-import ./controls { Control, start_over, use }
-import ./laptop { Feature, Kind }
+import ./controls { Control, use }
+import ./laptop { Feature }
 import ./limits { Bound }
 import ./plain { PlainTrail }
 import ./presses { ModelId }
 import ./reading { undos }
 import ./whole_page { read_page }
-import ./words
 
 with test_tabs
 
@@ -50,35 +49,6 @@ test "the page agrees with the plain trail as limits come and go" {
 }
 
 test "a dot that lies under another leads to its own model" { walk(24, [:dot(9)]) }
-
-test "each way to start over agrees with the plain trail, and Undo brings back every stop" {
-  set_time_limit(120s)
-  tab = open_tab("/")
-  var trail = PlainTrail(catalog.most_typical, catalog.models)
-
-  // This ends at the second of three stops, each with its own holds and limits.
-  controls: List<Control> = [
-    :limit(:least_memory, 43), :hold(:battery), :wish(:speed), :limit(:most_price, 281),
-    :hold(:screen), :unlimit(0), :hold(:battery), :limit(:most_weight, 121), :wish(:price),
-    :stop(1),
-  ]
-  for control in controls { use(tab, edit trail, control) }
-
-  expect trail.behind.size == 1 and trail.ahead.size == 1
-  kinds = Kind.all.map(kind => "{words.kind_title(kind)}")
-  for item in kinds + ["Surprise me", "Clear everything"] {
-    // Earlier notices go first.
-    wait(1m)
-    fresh = start_over(tab, trail, item)
-    expect undos(tab) == if fresh is none { 0 } else { 1 }
-    if fresh is some(started) {
-      read_page(tab, started)
-      tab.click("Undo")
-    }
-
-    read_page(tab, trail)
-  }
-}
 
 fn random_control(edit rng: Rng) -> Control {
   (feature, n) = (Feature.all[rng.below(Feature.all.size)], rng.below(300))

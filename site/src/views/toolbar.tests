@@ -1,7 +1,13 @@
 import test_tabs { BrowserTab, css, open_tab, wait }
 import ../addresses { three_holds }
+import ../controls { Control, start_over, use }
 import ../driving { click_each, take_way }
-import ../reading { first_model, held, limits_shown, notices, running, shown_model, stop_count }
+import ../laptop { Kind }
+import ../plain { PlainTrail }
+import ../reading {
+  first_model, held, limits_shown, notices, running, shown_model, stop_count, undos,
+}
+import ../whole_page { read_page }
 
 with test_tabs
 
@@ -133,6 +139,35 @@ test "Clear everything gives what a first visit shows, and can be undone" {
     // The notice goes first. A screen's first line is its address.
     wait(1m)
     expect tab.screen().lines()[1..] == open_tab("/", browser: "new").screen().lines()[1..]
+  }
+}
+
+test "each way to start over agrees with the plain trail, and Undo brings back every stop" {
+  set_time_limit(120s)
+  tab = open_tab("/")
+  var trail = PlainTrail(catalog.most_typical, catalog.models)
+
+  // This ends at the second of three stops, each with its own holds and limits.
+  controls: List<Control> = [
+    :limit(:least_memory, 43), :hold(:battery), :wish(:speed), :limit(:most_price, 281),
+    :hold(:screen), :unlimit(0), :hold(:battery), :limit(:most_weight, 121), :wish(:price),
+    :stop(1),
+  ]
+  for control in controls { use(tab, edit trail, control) }
+
+  expect trail.behind.size == 1 and trail.ahead.size == 1
+  kinds = Kind.all.map(kind => "{words.kind_title(kind)}")
+  for item in kinds + ["Surprise me", "Clear everything"] {
+    // Earlier notices go first.
+    wait(1m)
+    fresh = start_over(tab, trail, item)
+    expect undos(tab) == if fresh is none { 0 } else { 1 }
+    if fresh is some(started) {
+      read_page(tab, started)
+      tab.click("Undo")
+    }
+
+    read_page(tab, trail)
   }
 }
 
