@@ -31,7 +31,7 @@ async function checkDescriptions(tab) {
     / \$250 more \(unavoidable\) 150 g heavier 0\.7″ smaller$/,
   )
 
-  const words = (await boxes(tab, ".costs *")).filter(box => box.text.includes("unavoidable"))
+  const words = (await boxes(tab, ".drawbacks *")).filter(box => box.text.includes("unavoidable"))
   expect(words.length > 0 && words.every(box => box.width <= 1), "the word isn't drawn")
 }
 
@@ -41,7 +41,7 @@ async function checkMarks(tab, scheme) {
   const looks = async (selector, part = box => box) =>
     Promise.all((await boxes(tab, selector)).map(box => look(part(box))))
 
-  const [price, battery, storage] = await looks("#feature-memory .cost")
+  const [price, battery, storage] = await looks("#feature-memory .drawback")
   expect(
     contrast(price.fill, battery.fill) >= 3 && battery.fill === storage.fill,
     `${scheme}: "$550 more" stands out`,
@@ -86,7 +86,7 @@ const screens = [
 
 // Ordinary colors tell the first of each pair from the second by its background.
 const states = [
-  [".cost.unavoidable", ".cost:not(.unavoidable)"],
+  [".drawback.unavoidable", ".drawback:not(.unavoidable)"],
   [".stop[aria-current]", ".stop:not([aria-current])"],
   [".heading.present", ".heading:not(.present)"],
   [".hold[aria-pressed=true]", ".hold[aria-pressed=false]"],

@@ -60,26 +60,27 @@ pub fn Request.closest(self, current: Laptop, candidates: [Laptop]) -> Laptop? {
 }
 
 // Where a request leads, and what must be given up to get there.
-pub data Offer { model: Laptop, costs: List<Cost> }
+pub data Offer { model: Laptop, drawbacks: List<Drawback> }
 
-// A cost is unavoidable if every candidate with the request's gains has it too.
-pub data Cost { key feature: Feature, is_unavoidable: Bool }
+// A drawback is unavoidable if every candidate with the request's gains has it too.
+pub data Drawback { key feature: Feature, is_unavoidable: Bool }
 
 pub fn Request.offer(self, current: Laptop, candidates: [Laptop]) -> Offer? {
   claim result?.model == @closest(current, candidates)
 
-  // No cost is hidden, and none is made up.
+  // No drawback is hidden, and none is made up.
   claim if result is some(offer) {
     every feature: Feature {
-      offer.costs.any(cost => cost.feature == feature) == current.beats(offer.model, feature)
+      offer.drawbacks.any(drawback => drawback.feature == feature)
+        == current.beats(offer.model, feature)
     }
   }
 
-  // A cost is marked just when no candidate gives the gains without it.
+  // A drawback is marked just when no candidate gives the gains without it.
   claim if result is some(offer) {
-    every cost in offer.costs {
-      cost.is_unavoidable == every other in candidates {
-        current.beats(other, cost.feature) or match self {
+    every drawback in offer.drawbacks {
+      drawback.is_unavoidable == every other in candidates {
+        current.beats(other, drawback.feature) or match self {
           :better(gain) => not other.beats(current, gain)
           :trade(tradeoff) => any gain in tradeoff.gains { not other.beats(current, gain) }
           :model(id) => other.id != id
@@ -90,11 +91,11 @@ pub fn Request.offer(self, current: Laptop, candidates: [Laptop]) -> Offer? {
   }
 
   model = try @closest(current, candidates)
-  costs = current.advantages(model).map(feature => {
+  drawbacks = current.advantages(model).map(feature => {
     is_avoidable =
       candidates.any(other => @has_gains(current, other) and not current.beats(other, feature))
-    Cost { feature, is_unavoidable: not is_avoidable }
+    Drawback { feature, is_unavoidable: not is_avoidable }
   })
 
-  Offer { model, costs }
+  Offer { model, drawbacks }
 }

@@ -25,9 +25,9 @@ test "a tradeoff needs all of its gains, and its loss too" {
     is none
 }
 
-test "an offer tells the costs that could be avoided from those that can't" {
-  expect lighter.offer(middling, models)?.costs
-    == some([Cost { feature: :price, is_unavoidable: false }])
-  expect lighter.offer(middling, [feather, trim, twin])?.costs
-    == some([Cost { feature: :price, is_unavoidable: true }])
+test "an offer tells the drawbacks that could be avoided from those that can't" {
+  expect lighter.offer(middling, models)?.drawbacks
+    == some([Drawback { feature: :price, is_unavoidable: false }])
+  expect lighter.offer(middling, [feather, trim, twin])?.drawbacks
+    == some([Drawback { feature: :price, is_unavoidable: true }])
 }

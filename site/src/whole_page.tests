@@ -29,22 +29,22 @@ fn changes(from: Snapshot, to: Laptop, features: [Feature]) -> List<Text> {
   features.map(feature => words.change(from.model, to, feature))
 }
 
-fn read_costs(tab: BrowserTab, within: Str, now: Snapshot, gains: [Feature], answer: Laptop) {
+fn read_drawbacks(tab: BrowserTab, within: Str, now: Snapshot, gains: [Feature], answer: Laptop) {
   gainers = now.candidates().filter(it => gains.all(gain => now.rise(it, gain) > 0))
-  costs = Feature.all.filter(feature => now.rise(answer, feature) < 0)
-  unavoidable = costs.filter(feature => gainers.all(it => now.rise(it, feature) < 0))
-  expect tab.texts(css("{within} .cost:not(.free)")) == changes(now, answer, costs)
+  drawbacks = Feature.all.filter(feature => now.rise(answer, feature) < 0)
+  unavoidable = drawbacks.filter(feature => gainers.all(it => now.rise(it, feature) < 0))
+  expect tab.texts(css("{within} .drawback:not(.free)")) == changes(now, answer, drawbacks)
   expect tab.texts(css("{within} .unavoidable")) == changes(now, answer, unavoidable)
-  expect tab.is_visible(css("{within} .free")) == costs.is_empty()
+  expect tab.is_visible(css("{within} .free")) == drawbacks.is_empty()
 
   // A screen reader is given only the words.
-  spoken = costs.map(feature => {
+  spoken = drawbacks.map(feature => {
     mark = if unavoidable.has(feature) { " (unavoidable)" } else { "" }
     "{words.change(now.model, answer, feature)}{mark}"
   })
 
-  if not costs.is_empty() {
-    expect tab.texts(css("{within} .costs")) == [spoken.join(" ")]
+  if not drawbacks.is_empty() {
+    expect tab.texts(css("{within} .drawbacks")) == [spoken.join(" ")]
   }
 }
 
@@ -59,7 +59,7 @@ fn read_wish(tab: BrowserTab, now: Snapshot, feature: Feature) {
   expect tab.texts(css("{row} .way")) == now.ways_out(feature).map(words.allow)
   if answer is some(model) {
     expect tab.texts(css("{row} .gain")) == [words.change(now.model, model, feature)]
-    read_costs(tab, row, now, [feature], model)
+    read_drawbacks(tab, row, now, [feature], model)
   } else {
     unseen = now.unseen.filter(other => now.rise(other, feature) > 0)
     var blame = Blame.both
@@ -98,7 +98,7 @@ fn read_cards(tab: BrowserTab, now: Snapshot) {
     }
 
     expect tab.texts(css("#deal-{i} .closest")) == ["{model.name} {gains.join(", ")}{same}"]
-    read_costs(tab, "#deal-{i}", now, card.tradeoff.gains, model)
+    read_drawbacks(tab, "#deal-{i}", now, card.tradeoff.gains, model)
   }
 }
 

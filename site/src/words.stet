@@ -27,7 +27,8 @@ pub table wish(feature: Feature) -> Str {
   :storage => "More storage"
 }
 
-pub table drawback(feature: Feature) -> Str {
+// A tradeoff's bad side.
+pub table loss(feature: Feature) -> Str {
   :price   => "pricier"
   :weight  => "heavier"
   :battery => "with shorter battery life"
@@ -160,7 +161,7 @@ pub fn gains(tradeoff: Tradeoff) -> Text {
 
 // How common a tradeoff is, such as "152 of the 166 that are faster are also pricier".
 pub fn share(pattern: Pattern) -> Text {
-  (gained, loss) = (pattern.tradeoff.gains, pattern.tradeoff.loss)
+  (gained, worse) = (pattern.tradeoff.gains, loss(pattern.tradeoff.loss))
   var text = "{pattern.payers} of the {pattern.gainers} that"
   for i, gain in gained {
     if i > 0 { text += " and" }
@@ -169,9 +170,9 @@ pub fn share(pattern: Pattern) -> Text {
     text += " {wish(gain).lower_ascii()}"
   }
 
-  match drawback(loss).strip_prefix("with ") {
+  match worse.strip_prefix("with ") {
     some(noun) => "{text} also have {noun}"
-    none => "{text} are also {drawback(loss)}"
+    none => "{text} are also {worse}"
   }
 }
 
@@ -183,7 +184,7 @@ table verb_for(feature: Feature) -> Str {
 pub fn asked(request: Request) -> Text {
   match request {
     :better(feature) => wish(feature)
-    :trade(tradeoff) => "{gains(tradeoff)}, but {drawback(tradeoff.loss)}"
+    :trade(tradeoff) => "{gains(tradeoff)}, but {loss(tradeoff.loss)}"
     :model(_) => "Picked"
     :within(limit) => {
       // The words wouldn't fit on a stop.

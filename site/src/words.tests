@@ -99,8 +99,9 @@ test "a count names each gain and each loss, with the verb that it takes" {
     ([:memory, :storage], :speed, "have more memory and more storage are also slower"),
     ([:weight], :battery, "are lighter also have shorter battery life"),
   ]
-  for (gained, loss, expected) in cases {
-    pattern = Pattern { tradeoff: Tradeoff { gains: gained, loss }, gainers: 9, payers: 5 }
+  for (gained, given_up, expected) in cases {
+    tradeoff = Tradeoff { gains: gained, loss: given_up }
+    pattern = Pattern { tradeoff, gainers: 9, payers: 5 }
     expect share(pattern) == "5 of the 9 that {expected}"
   }
 }

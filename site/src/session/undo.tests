@@ -9,7 +9,9 @@ import ../converting { as_stop }
 import ../driving { click_each, press_newest_undo, set_limit, take_way }
 import ../laptop { Feature }
 import ../plain { PlainTrail, Snapshot }
-import ../reading { first_model, held, limits_shown, notices, running, shown_model, stop_count, undos }
+import ../reading {
+  first_model, held, limits_shown, notices, running, shown_model, stop_count, undos,
+}
 import ../whole_page { read_limits }
 
 with test_tabs

@@ -3,7 +3,7 @@ import ../requests { Request }
 import ../session
 import ../tradeoffs { Pattern }
 import ../words
-import ./costs { Costs }
+import ./drawbacks { Drawbacks }
 import ./portrait { Thumbnail }
 
 pub view Deals() {
@@ -38,7 +38,7 @@ view Deal(pattern: Pattern, position: Int, earlier: [Pattern]) {
   >
     <strong>
       <span class="gain">"{words.gains(@tradeoff)}, "</span>
-      <span class="loss">"but {words.drawback(@tradeoff.loss)}"</span>
+      <span class="loss">"but {words.loss(@tradeoff.loss)}"</span>
     </strong>
     <span class="details" id="deal-{position}">
       <span class="share">
@@ -61,7 +61,7 @@ view Deal(pattern: Pattern, position: Int, earlier: [Pattern]) {
             <small class="same">"Leads to the same model as “{words.asked(:trade(first))}”"</small>
           }
         </span>
-        <Costs offer={offer}/>
+        <Drawbacks offer={offer}/>
       }
     </span>
   </button>

@@ -19,7 +19,7 @@ test "each card says how common its tradeoff is, and leads to the model that it 
     "83 of the 100 that are cheaper are also slower",
   ]
   expect tab.texts(css("#deal-3 .closest")) == ["Marlow Porch 14 Mk 5 $100 less"]
-  expect tab.texts(css("#deal-3 .cost")) == ["15 pts slower", "256 GB less storage"]
+  expect tab.texts(css("#deal-3 .drawback")) == ["15 pts slower", "256 GB less storage"]
   expect tab.attribute(css("#deal-3 .bar span"), "style") == "width: 83%;"
   tab.click("Cheaper, but slower")
   expect shown_model(tab) == "Marlow Porch 14 Mk 5"
@@ -43,8 +43,8 @@ test "with no candidates, a sentence stands in for the cards" {
 
 test "a card's drawback isn't solid if its gains can be had without it" {
   tab = open_tab("/")
-  expect tab.texts(css("#feature-speed .cost")) == ["Nothing to give up"]
-  expect tab.texts(css("#deal-0 .cost")).has("$50 more")
+  expect tab.texts(css("#feature-speed .drawback")) == ["Nothing to give up"]
+  expect tab.texts(css("#deal-0 .drawback")).has("$50 more")
   expect tab.texts(css(".deal .unavoidable")) == []
 }
 
@@ -53,15 +53,16 @@ test "a card's drawback is solid if every candidate with its gains has it" {
   titles = tab.texts(css(".deal strong"))
   expect titles[1] == "Bigger screen, but heavier"
   expect tab.texts(css("#deal-1 .unavoidable")) == ["384 GB less storage"]
-  expect tab.texts(css("#deal-1 .cost:not(.unavoidable)")) == ["100 g heavier", "1 h less battery"]
+  expect tab.texts(css("#deal-1 .drawback:not(.unavoidable)"))
+    == ["100 g heavier", "1 h less battery"]
   expect titles[3] == "Cheaper and bigger screen, but with less storage"
-  expect tab.count(css("#deal-3 .cost")) == 4 and tab.count(css("#deal-3 .unavoidable")) == 4
+  expect tab.count(css("#deal-3 .drawback")) == 4 and tab.count(css("#deal-3 .unavoidable")) == 4
 }
 
 test "a card tells a screen reader which of its drawbacks can't be avoided" {
   tab = open_tab("/?trail=0")
   id = tab.attribute("Faster and more memory, but pricier", "aria-describedby") else panic("no id")
-  expect tab.texts(css("#{id} .costs"))
+  expect tab.texts(css("#{id} .drawbacks"))
     == ["$250 more (unavoidable) 150 g heavier 0.7\u{2033} smaller"]
 }
 

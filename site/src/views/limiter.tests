@@ -2,7 +2,9 @@ import test_tabs { css, open_tab, wait }
 import ../driving { click_each, set_limit, take_way }
 import ../limits { Limits }
 import ../plain
-import ../reading { first_model, held, limits_shown, notices, refusal, running, shown_model, stop_count }
+import ../reading {
+  first_model, held, limits_shown, notices, refusal, running, shown_model, stop_count,
+}
 
 with test_tabs
 

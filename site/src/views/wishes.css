@@ -16,7 +16,7 @@ section { display: grid; gap: 0.45rem; align-content: space-between }
 
 .request { grid-area: wish; align-self: stretch; display: grid; grid-template-columns: minmax(0, 1fr) }
 
-/* There's room for two lines of costs, so that a button stays under the pointer between presses. */
+/* There's room for two lines of drawbacks, so that a button stays under the pointer between presses. */
 .wish {
   display: grid;
   grid-template: "title catch arrow" "gain catch arrow" / 10rem minmax(0, 1fr) 1rem;

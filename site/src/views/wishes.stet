@@ -7,7 +7,7 @@ import ../limits { Limit }
 import ../requests { Request }
 import ../session
 import ../words
-import ./costs { CostLegend, Costs }
+import ./drawbacks { DrawbackLegend, Drawbacks }
 import ./limiter { Limiter }
 
 pub view Wishes() {
@@ -25,7 +25,7 @@ pub view Wishes() {
         <Wish feature={feature}/>
       </div>
     }
-    <CostLegend/>
+    <DrawbackLegend/>
   </section>
 }
 
@@ -79,7 +79,7 @@ view Wish(feature: Feature) {
       <span class="outcome" id="outcome-{feature.name}">
         if @offer is some(offer) {
           <span class="gain">{words.change(session.current, offer.model, feature)}</span>
-          <span class="catch"><Costs offer={offer}/></span>
+          <span class="catch"><Drawbacks offer={offer}/></span>
           <Icon name={icons.arrow_right}/>
         } else {
           <span class="none">"There is none"</span>

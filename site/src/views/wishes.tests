@@ -8,9 +8,9 @@ with test_tabs
 test "a button says what it gains and costs, and then does just that" {
   tab = open_tab("/")
   expect tab.texts(css("#feature-weight .gain")) == ["50 g lighter"]
-  expect tab.texts(css("#feature-weight .cost"))
+  expect tab.texts(css("#feature-weight .drawback"))
     == ["$50 more", "30 min less battery", "5 pts slower"]
-  expect tab.texts(css("#feature-speed .cost")) == ["Nothing to give up"]
+  expect tab.texts(css("#feature-speed .drawback")) == ["Nothing to give up"]
   tab.click("Lighter")
   expect shown_model(tab) == "Halden Loaf 14 Mk 7"
   expect tab.texts(css(".figure b")).join(" | ")
@@ -30,18 +30,18 @@ test "each press of Lighter is lighter, until there's none" {
   expect tab.texts(css("#feature-weight .catch")) == ["Nothing in the catalog beats it."]
 }
 
-test "a cost is marked once no match avoids it" {
+test "a drawback is marked once no match avoids it" {
   tab = open_tab("/")
   expect tab.count(css("#feature-weight .unavoidable")) == 0
   for _ in 0..6 { tab.click("Lighter") }
-  expect tab.texts(css("#feature-weight .cost")) == ["$500 more", "512 GB less storage"]
+  expect tab.texts(css("#feature-weight .drawback")) == ["$500 more", "512 GB less storage"]
   expect tab.count(css("#feature-weight .unavoidable")) == 0
   tab.click("Lighter")
   expect tab.texts(css("#feature-weight .unavoidable"))
     == ["1.7\u{2033} smaller", "256 GB less storage"]
 }
 
-test "a button tells a screen reader which of its costs can't be avoided" {
+test "a button tells a screen reader which of its drawbacks can't be avoided" {
   tab = open_tab("/?trail=43.hold-weight.price-max-2000.speed.battery")
   expect tab.attribute("More memory", "aria-describedby") == "outcome-memory dead-end-memory"
   expect tab.texts(css("#outcome-memory"))

@@ -1,7 +1,7 @@
-.costs { display: flex; flex-wrap: wrap; gap: 0.2rem }
+.drawbacks { display: flex; flex-wrap: wrap; gap: 0.2rem }
 
-.cost, .swatch { border-radius: 1rem; background: var(--loss-wash); color: var(--loss) }
-.cost { padding: 0.15rem 0.55rem; font-size: 0.78rem; font-weight: 500; line-height: 1.3; white-space: nowrap }
+.drawback, .swatch { border-radius: 1rem; background: var(--loss-wash); color: var(--loss) }
+.drawback { padding: 0.15rem 0.55rem; font-size: 0.78rem; font-weight: 500; line-height: 1.3; white-space: nowrap }
 .unavoidable { background: var(--loss); color: var(--sheet) }
 .free { background: var(--gain-wash); color: var(--gain) }
 
@@ -17,6 +17,6 @@
 .swatch { display: inline-block; width: 1.3rem; height: 0.65rem; margin-inline-end: 0.4rem; box-shadow: inset 0 0 0 1px #a53d1733 }
 
 @media (forced-colors: active) {
-  .cost:not(.free), .swatch { outline: 1px solid CanvasText; outline-offset: -1px }
+  .drawback:not(.free), .swatch { outline: 1px solid CanvasText; outline-offset: -1px }
   .unavoidable { forced-color-adjust: none; background: CanvasText; color: Canvas; box-shadow: none }
 }
