@@ -90,7 +90,7 @@ const states = [
   [".stop[aria-current]", ".stop:not([aria-current])"],
   [".heading.present", ".heading:not(.present)"],
   [".hold[aria-pressed=true]", ".hold[aria-pressed=false]"],
-  [".bar span", ".deal"],
+  [".bar span", ".trade-card"],
 ]
 
 // The box of each text that's drawn, and isn't covered, disabled or part of a laptop's picture.

@@ -5,8 +5,8 @@ import ./session
 import ./session/starting_over
 import ./session/undo
 import ./trail { Trail }
+import ./views/cards { TradeCards }
 import ./views/comparison { Comparison }
-import ./views/deals { Deals }
 import ./views/footsteps { Footsteps }
 import ./views/keys { HoldPrompt, KeysHelp }
 import ./views/limiter
@@ -49,7 +49,7 @@ view Page() {
       <Stage/>
       <Wishes/>
     </div>
-    <Deals/>
+    <TradeCards/>
     <Comparison/>
     <Remaining/>
     <HoldPrompt/>

@@ -3,7 +3,7 @@
 import ./laptop { Feature, Laptop }
 import ./limits { Bound, Limit }
 import ./requests { Request, Tradeoff }
-import ./tradeoffs { Pattern }
+import ./tradeoffs { Card }
 import ./trail { Move }
 
 // A higher score is better.
@@ -123,9 +123,9 @@ pub fn Snapshot.ways_out(self, feature: Feature) -> List<Limit> {
   ways
 }
 
-pub fn Snapshot.cards(self) -> List<Pattern> {
+pub fn Snapshot.cards(self) -> List<Card> {
   candidates = @candidates()
-  var found = List<(Pattern, Int)>()
+  var found = List<(Card, Int)>()
   for loss in Feature.all {
     losers = candidates.count(other => @rise(other, loss) < 0)
     for i, first in Feature.all {
@@ -136,12 +136,12 @@ pub fn Snapshot.cards(self) -> List<Pattern> {
         if payers < 2 or payers < gainers.size - payers { continue }
         tradeoff = Tradeoff { gains: Feature.all.filter(it => it == first or it == second), loss }
         beyond_chance = payers * candidates.size - gainers.size * losers
-        found.push((Pattern { tradeoff, gainers: gainers.size, payers }, beyond_chance))
+        found.push((Card { tradeoff, gainers: gainers.size, payers }, beyond_chance))
       }
     }
   }
 
-  var cards = List<Pattern>()
+  var cards = List<Card>()
   while cards.size < 4 {
     card = copy (found.min_by(it => -it.1) else break).0
     found.retain(((other, _)) => other.tradeoff.gains != card.tradeoff.gains)

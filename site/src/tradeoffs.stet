@@ -4,15 +4,15 @@ import ./requests { Request, Tradeoff, makes_trade }
 
 const most_shown = 4
 
-// Of the `gainers`, which are the candidates that have all of the tradeoff's gains, `payers` also
-// have its loss.
-pub data Pattern { tradeoff: Tradeoff, gainers: Int, payers: Int }
+// What a card says. Of the `gainers`, which are the candidates that have all of the tradeoff's
+// gains, `payers` also have its loss.
+pub data Card { tradeoff: Tradeoff, gainers: Int, payers: Int }
 
 // Returns a few tradeoffs that differ from each other, with the most common first.
-pub fn common(current: Laptop, candidates: [Laptop]) -> List<Pattern> {
-  claim every pattern in result { is_true_of(pattern, current, candidates) }
-  claim every pattern in result { is_common_among(pattern.tradeoff, current, candidates) }
-  claim every pattern in result { is_in_standard_form(pattern.tradeoff) }
+pub fn common(current: Laptop, candidates: [Laptop]) -> List<Card> {
+  claim every card in result { is_true_of(card, current, candidates) }
+  claim every card in result { is_common_among(card.tradeoff, current, candidates) }
+  claim every card in result { is_in_standard_form(card.tradeoff) }
 
   // A common tradeoff is left out only for lack of room, or for one that's much like it.
   claim result.size <= 4
@@ -30,11 +30,10 @@ pub fn common(current: Laptop, candidates: [Laptop]) -> List<Pattern> {
 
   claim every i in 1..result.size { result[i - 1].payers >= result[i].payers }
 
-  patterns = possible_tradeoffs().map(tradeoff => tally(tradeoff, current, candidates))
-  ranked = patterns
-    .filter(pattern => pattern.is_common())
-    .sorted_by(pattern => -pattern.strength(current, candidates))
-  varied(ranked).sorted_by(pattern => -pattern.payers)
+  cards = possible_tradeoffs().map(tradeoff => tally(tradeoff, current, candidates))
+  ranked =
+    cards.filter(card => card.is_common()).sorted_by(card => -card.strength(current, candidates))
+  varied(ranked).sorted_by(card => -card.payers)
 }
 
 spec fn gainers_of(tradeoff: Tradeoff, current: Laptop, candidates: [Laptop]) -> Int {
@@ -45,9 +44,9 @@ spec fn payers_of(tradeoff: Tradeoff, current: Laptop, candidates: [Laptop]) -> 
   candidates.count(other => makes_trade(tradeoff, current, other))
 }
 
-spec fn is_true_of(pattern: Pattern, current: Laptop, candidates: [Laptop]) -> Bool {
-  pattern.payers == payers_of(pattern.tradeoff, current, candidates)
-    and pattern.gainers == gainers_of(pattern.tradeoff, current, candidates)
+spec fn is_true_of(card: Card, current: Laptop, candidates: [Laptop]) -> Bool {
+  card.payers == payers_of(card.tradeoff, current, candidates)
+    and card.gainers == gainers_of(card.tradeoff, current, candidates)
 }
 
 // At least two candidates make it, and at least half of those that have its gains.
@@ -118,33 +117,33 @@ fn tradeoffs_between(first: Feature, loss: Feature) -> List<Tradeoff> {
   tradeoffs
 }
 
-fn tally(tradeoff: Tradeoff, current: Laptop, candidates: [Laptop]) -> Pattern {
+fn tally(tradeoff: Tradeoff, current: Laptop, candidates: [Laptop]) -> Card {
   claim result.tradeoff == tradeoff and is_true_of(result, current, candidates)
 
   request = Request.trade(tradeoff)
-  Pattern {
+  Card {
     tradeoff,
     gainers: candidates.count(other => tradeoff.gains.all(gain => other.beats(current, gain))),
     payers: candidates.count(other => request.is_met(current, other)),
   }
 }
 
-// One model isn't a pattern, and nor is a loss that most of the gainers escape.
-fn Pattern.is_common(self) -> Bool { @payers >= 2 and @payers * 2 >= @gainers }
+// One model isn't enough, and nor is a loss that most of the gainers escape.
+fn Card.is_common(self) -> Bool { @payers >= 2 and @payers * 2 >= @gainers }
 
 // How many more payers there are than chance would give, times the number of candidates. Going by
 // the payers alone would pair the gains with any loss that's widespread, related or not.
-fn Pattern.strength(self, current: Laptop, candidates: [Laptop]) -> Int {
+fn Card.strength(self, current: Laptop, candidates: [Laptop]) -> Int {
   losers = candidates.count(other => current.beats(other, @tradeoff.loss))
   @payers * candidates.size - @gainers * losers
 }
 
-// Takes the patterns in order, and skips any that's much like one already taken.
-fn varied(ranked: [Pattern]) -> List<Pattern> {
-  claim every pattern in result { ranked.has(pattern) }
+// Takes the cards in order, and skips any that's much like one already taken.
+fn varied(ranked: [Card]) -> List<Card> {
+  claim every card in result { ranked.has(card) }
   claim result.size <= most_shown
-  claim result.size == most_shown or every pattern in ranked {
-    any shown in result { overlap(shown.tradeoff, pattern.tradeoff) }
+  claim result.size == most_shown or every card in ranked {
+    any shown in result { overlap(shown.tradeoff, card.tradeoff) }
   }
 
   claim every later in 0..result.size {
@@ -153,10 +152,10 @@ fn varied(ranked: [Pattern]) -> List<Pattern> {
     }
   }
 
-  var chosen = List<Pattern>()
-  for pattern in ranked {
+  var chosen = List<Card>()
+  for card in ranked {
     if chosen.size == most_shown { break }
-    if not chosen.any(other => are_alike(other.tradeoff, pattern.tradeoff)) { chosen.push(pattern) }
+    if not chosen.any(other => are_alike(other.tradeoff, card.tradeoff)) { chosen.push(card) }
   }
 
   chosen
@@ -167,7 +166,7 @@ fn are_alike(a: Tradeoff, b: Tradeoff) -> Bool { a.loss == b.loss or a.gains == 
 // Returns the first of the earlier cards' tradeoffs that leads to this model.
 pub fn leading_to(
   model: Laptop,
-  earlier: [Pattern],
+  earlier: [Card],
   current: Laptop,
   candidates: [Laptop],
 ) -> Tradeoff? {

@@ -4,10 +4,10 @@ import ./samples { brick, feather, middling, tiny, trim, twin }
 
 test "two of the three lighter models cost more" {
   expect common(middling, [feather, brick, tiny, twin, trim])
-    == [Pattern { tradeoff: Tradeoff { gains: [:weight], loss: :price }, gainers: 3, payers: 2 }]
+    == [Card { tradeoff: Tradeoff { gains: [:weight], loss: :price }, gainers: 3, payers: 2 }]
 }
 
-test "one model isn't a pattern" {
+test "one model doesn't make a card" {
   expect common(middling, [tiny]).is_empty()
   expect common(middling, []).is_empty()
 }
@@ -24,7 +24,7 @@ test "two gains may have a catch that neither has alone" {
   both = Laptop { ..light, speed_points: 150, dollars: 1500 }
   tradeoff = Tradeoff { gains: [:weight, :speed], loss: :price }
   expect common(middling, [light, light, light, fast, fast, fast, both, both])
-    == [Pattern { tradeoff, gainers: 2, payers: 2 }]
+    == [Card { tradeoff, gainers: 2, payers: 2 }]
 }
 
 test "a loss is paired with the gain that it goes with, and not just the most widespread" {
@@ -40,15 +40,15 @@ test "a loss is paired with the gain that it goes with, and not just the most wi
     trim,
     trim,
   ])
-  expect found.map(pattern => pattern.tradeoff) == [Tradeoff { gains: [:weight], loss: :price }]
+  expect found.map(card => card.tradeoff) == [Tradeoff { gains: [:weight], loss: :price }]
 }
 
 test "the catalog's models have a few tradeoffs, all different, the most common first" {
   for id in 0..300 by 7 {
     found = common(catalog.models[id], catalog.models)
     expect 2 <= found.size <= 4
-    expect Set.of(found.map(pattern => pattern.tradeoff.loss)).size == found.size
-    expect Set.of(found.map(pattern => pattern.tradeoff.gains)).size == found.size
+    expect Set.of(found.map(card => card.tradeoff.loss)).size == found.size
+    expect Set.of(found.map(card => card.tradeoff.gains)).size == found.size
     for i in 1..found.size { expect found[i - 1].payers >= found[i].payers }
   }
 }

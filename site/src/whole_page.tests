@@ -87,18 +87,18 @@ pub fn read_limits(tab: BrowserTab, now: Snapshot) {
 
 fn read_cards(tab: BrowserTab, now: Snapshot) {
   cards = now.cards()
-  expect tab.texts(css(".deal strong")) == cards.map(card => words.asked(:trade(card.tradeoff)))
+  expect tab.texts(css(".trade-card strong")) == cards.map(card => words.asked(:trade(card.tradeoff)))
   for i, card in cards {
     model = now.answer(:trade(card.tradeoff)) else panic("two candidates make it")
     gains = changes(now, model, card.tradeoff.gains)
-    expect tab.texts(css("#deal-{i} .share")) == [words.share(card)]
+    expect tab.texts(css("#card-{i} .share")) == [words.share(card)]
     same = match cards[..i].first_where(other => now.answer(:trade(other.tradeoff)) == model) {
       some(first) => " Leads to the same model as “{words.asked(:trade(first.tradeoff))}”"
       none => ""
     }
 
-    expect tab.texts(css("#deal-{i} .closest")) == ["{model.name} {gains.join(", ")}{same}"]
-    read_drawbacks(tab, "#deal-{i}", now, card.tradeoff.gains, model)
+    expect tab.texts(css("#card-{i} .closest")) == ["{model.name} {gains.join(", ")}{same}"]
+    read_drawbacks(tab, "#card-{i}", now, card.tradeoff.gains, model)
   }
 }
 

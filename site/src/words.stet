@@ -4,7 +4,7 @@ import ./laptop { Feature, Kind, Laptop }
 import ./limits { Bound, Limit, Limits }
 import ./lost { Lost }
 import ./requests { Request, Tradeoff }
-import ./tradeoffs { Pattern }
+import ./tradeoffs { Card }
 import ./typing
 
 pub table title(feature: Feature) -> Str {
@@ -160,9 +160,9 @@ pub fn gains(tradeoff: Tradeoff) -> Text {
 }
 
 // How common a tradeoff is, such as "152 of the 166 that are faster are also pricier".
-pub fn share(pattern: Pattern) -> Text {
-  (gained, worse) = (pattern.tradeoff.gains, loss(pattern.tradeoff.loss))
-  var text = "{pattern.payers} of the {pattern.gainers} that"
+pub fn share(card: Card) -> Text {
+  (gained, worse) = (card.tradeoff.gains, loss(card.tradeoff.loss))
+  var text = "{card.payers} of the {card.gainers} that"
   for i, gain in gained {
     if i > 0 { text += " and" }
     if i == 0 or verb_for(gain) != verb_for(gained[i - 1]) { text += " {verb_for(gain)}" }

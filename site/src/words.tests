@@ -101,8 +101,8 @@ test "a count names each gain and each loss, with the verb that it takes" {
   ]
   for (gained, given_up, expected) in cases {
     tradeoff = Tradeoff { gains: gained, loss: given_up }
-    pattern = Pattern { tradeoff, gainers: 9, payers: 5 }
-    expect share(pattern) == "5 of the 9 that {expected}"
+    card = Card { tradeoff, gainers: 9, payers: 5 }
+    expect share(card) == "5 of the 9 that {expected}"
   }
 }
 

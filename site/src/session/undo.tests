@@ -80,13 +80,13 @@ test "each control that drops stops offers an Undo that brings back the very sam
   // With one stop ahead, a request leaves the trail as long as it was.
   address = each("/?trail=43.weight.price.speed.at-0", "/?trail=43.weight.hold-speed.at-0")
   tab = open_tab(address)
-  before = tab.texts(css("#stops, #remaining, .counter, .deals, .comparison"))
+  before = tab.texts(css("#stops, #remaining, .counter, .trade-cards, .comparison"))
   var trail = PlainTrail(catalog.models[43], catalog.models)
   use(tab, edit trail, control)
   expect tab.address() != address
   tab.click("Undo")
   expect tab.address() == address
-  expect tab.texts(css("#stops, #remaining, .counter, .deals, .comparison")) == before
+  expect tab.texts(css("#stops, #remaining, .counter, .trade-cards, .comparison")) == before
 }
 
 // After starting over or Clear everything.

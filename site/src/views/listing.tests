@@ -59,9 +59,19 @@ test "the list goes to its first page just when the model or the holds change, a
 
   // Nothing is lighter than the first stop, so the first two change nothing.
   turns: List<List<Text>> = [
-    ["Lighter"], [css(".stop[aria-current]")], ["Forward"], ["Back"], ["Cheaper"], ["Hold screen"],
-    ["Hold screen"], [css(".deal:first-child")], [css("tbody tr:first-child .link")], ["Copy link"],
-    [css("th:nth-child(2) .heading")], ["Start over", "Gaming laptop"], ["Undo"],
+    ["Lighter"],
+    [css(".stop[aria-current]")],
+    ["Forward"],
+    ["Back"],
+    ["Cheaper"],
+    ["Hold screen"],
+    ["Hold screen"],
+    [css(".trade-card:first-child")],
+    [css("tbody tr:first-child .link")],
+    ["Copy link"],
+    [css("th:nth-child(2) .heading")],
+    ["Start over", "Gaming laptop"],
+    ["Undo"],
   ]
   for labels in turns {
     tab.click("Page 2")

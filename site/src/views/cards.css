@@ -1,6 +1,7 @@
-.deals { display: grid; grid-template-columns: repeat(auto-fill, minmax(min(16rem, 100%), 1fr)); gap: 0.8rem }
+.trade-cards { display: grid; grid-template-columns: repeat(auto-fill, minmax(min(16rem, 100%), 1fr)); gap: 0.8rem }
 
-.deal {
+/* A class named just `card` would get the rules of Stet's look too. */
+.trade-card {
   display: grid;
   grid-row: span 4;
   grid-template: subgrid / minmax(0, 1fr);
@@ -17,7 +18,7 @@
   transition: border-color 0.15s, box-shadow 0.15s;
 }
 
-.deal:hover { border-color: var(--gain); box-shadow: 0 2px 10px #0002 }
+.trade-card:hover { border-color: var(--gain); box-shadow: 0 2px 10px #0002 }
 strong { display: grid; font-size: 1.02rem }
 .details { display: contents }
 

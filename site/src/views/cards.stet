@@ -1,51 +1,51 @@
 // A card for each of the common tradeoffs.
 import ../requests { Request }
 import ../session
-import ../tradeoffs { Pattern }
+import ../tradeoffs { Card }
 import ../words
 import ./drawbacks { Drawbacks }
 import ./portrait { Thumbnail }
 
-pub view Deals() {
-  live patterns = tradeoffs.common(session.current, session.candidates)
+pub view TradeCards() {
+  live cards = tradeoffs.common(session.current, session.candidates)
 
-  <section class="part" aria-labelledby="deals-title">
+  <section class="part" aria-labelledby="cards-title">
     <hgroup>
-      <h2 id="deals-title">"Or make a trade"</h2>
+      <h2 id="cards-title">"Or make a trade"</h2>
       <p>"These tradeoffs are common among the models that are still in the running."</p>
     </hgroup>
-    if @patterns.is_empty() {
+    if @cards.is_empty() {
       <p class="notice">"The models that are left have no tradeoff in common."</p>
     }
-    <div class="deals">
-      for i, pattern in @patterns key i {
-        <Deal pattern={pattern} position={i} earlier={@patterns[..i]}/>
+    <div class="trade-cards">
+      for i, card in @cards key i {
+        <TradeCard card={card} position={i} earlier={@cards[..i]}/>
       }
     </div>
   </section>
 }
 
-view Deal(pattern: Pattern, position: Int, earlier: [Pattern]) {
-  live tradeoff = pattern.tradeoff
+view TradeCard(card: Card, position: Int, earlier: [Card]) {
+  live tradeoff = card.tradeoff
   live request = Request.trade(@tradeoff)
   live offer = @request.offer(session.current, session.candidates)
 
   <button
-    class="deal"
+    class="trade-card"
     aria-label={words.asked(@request)}
-    aria-describedby="deal-{position}"
+    aria-describedby="card-{position}"
     on.click={session.make_and_show(:ask(@request))}
   >
     <strong>
       <span class="gain">"{words.gains(@tradeoff)}, "</span>
       <span class="loss">"but {words.loss(@tradeoff.loss)}"</span>
     </strong>
-    <span class="details" id="deal-{position}">
+    <span class="details" id="card-{position}">
       <span class="share">
         <span class="bar">
-          <span style.width="{pattern.payers * 100 / pattern.gainers}%"></span>
+          <span style.width="{card.payers * 100 / card.gainers}%"></span>
         </span>
-        {words.share(pattern)}
+        {words.share(card)}
       </span>
       if @offer is some(offer) {
         <span class="closest">
