@@ -71,8 +71,8 @@ fn use_on_page(tab: BrowserTab, trail: PlainTrail, control: Control) -> Move? {
     :way_out(n) => {
       feature = try choose(Feature.all.filter(it => not trail.now.ways_out(it).is_empty()), n)
       way = try choose(trail.now.ways_out(feature), n)
-      take_way(tab, feature, words.allow(way))
-      :allow(way)
+      take_way(tab, feature, words.way_out(way))
+      :take_way_out(way)
     }
     :card(n) => {
       request = Request.trade((try choose(trail.now.cards(), n)).tradeoff)

@@ -70,7 +70,7 @@ test "the ways out agree with the plain version and give an answer, from each of
         expect ways == expected.now.ways_out(feature)
         for way in ways {
           var opened = copy trail
-          expect opened.make(:allow(way), shop.models)
+          expect opened.make(:take_way_out(way), shop.models)
           expect opened.make(:ask(:better(feature)), shop.models)
           _ = offered.add(way.bound)
         }

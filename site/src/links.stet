@@ -60,7 +60,7 @@ fn write_move(move: Move) -> Text {
     :ask(:within(limit)) => write_limit(limit.bound, limit.figure)
     :toggle_hold(feature) => "hold-{feature.name}"
     :set_limit(bound, figure) => write_limit(bound, figure)
-    :allow(_) => panic("a way out is written as the changes that it made")
+    :take_way_out(_) => panic("a way out is written as the changes that it made")
     :step_to(position) => "at-{position}"
   }
 }

@@ -204,7 +204,7 @@ pub fn PlainTrail.make(edit self, move: Move) -> Bool {
       @now.limits[bound] = figure
       @ahead.clear()
     }
-    :allow(way) => {
+    :take_way_out(way) => {
       if room(@now.model, way.bound, way.figure) < 0 { return false }
       @now.let_go_for(way.bound)
       had = @now.limits.get(way.bound) else way.figure

@@ -17,7 +17,7 @@ pub type Press =
   | limit(bound: Bound, like: ModelId)
   | limit_as_at(bound: Bound, stop: u8)
   | unlimit(Bound)
-  | allow(bound: Bound, like: ModelId)
+  | take_way_out(bound: Bound, like: ModelId)
   | back
   | forward
   | jump(stop: u8)
@@ -35,8 +35,8 @@ pub fn Press.move_on(self, trail: Trail) -> Move {
     :limit_as_at(bound, stop) =>
       :set_limit(bound, trail.stops[stop % trail.stops.size].model.amount(bound.feature))
     :unlimit(bound) => :set_limit(bound, none)
-    :allow(bound, like) =>
-      :allow(Limit { bound, figure: catalog.models[like].amount(bound.feature) })
+    :take_way_out(bound, like) =>
+      :take_way_out(Limit { bound, figure: catalog.models[like].amount(bound.feature) })
     :back => :step_to(trail.position - 1)
     :forward => :step_to(trail.position + 1)
     :jump(stop) => :step_to(stop % trail.stops.size)
@@ -75,7 +75,7 @@ pub fn tour(seed: ModelId) -> List<Press> {
     :limit_as_at(bounds[1], 0),
     :unlimit(bounds[2]),
     :hold(bounds[1].feature),
-    :allow(bounds[1], rng.below(300)),
+    :take_way_out(bounds[1], rng.below(300)),
     :unlimit(bounds[0]),
   ]
 }

@@ -67,7 +67,7 @@ pub fn holding_protects(edit trail: Trail, feature: Feature, moves: [Move], cata
 
   for move in moves {
     if move is :step_to(_) or move == :toggle_hold(feature) { break }
-    if move is :allow(way) and way.bound.goes_with_hold(feature) { break }
+    if move is :take_way_out(way) and way.bound.goes_with_hold(feature) { break }
     _ = trail.make(move, catalog)
   }
 }
@@ -108,7 +108,10 @@ pub fn wandering_restores(edit trail: Trail, moves: [Move], catalog: [Laptop]) {
     invariant home < trail.stops.size and trail.stops[..home + 1] == before.walked()
 
     if move is not :step_to(_) and trail.position < home { break }
-    if move is :toggle_hold(_) | :set_limit(_, _) | :allow(_) and trail.position == home { break }
+    if move is :toggle_hold(_) | :set_limit(_, _) | :take_way_out(_) and trail.position == home {
+      break
+    }
+
     _ = trail.make(move, catalog)
   }
 
@@ -132,7 +135,7 @@ pub fn limiting_protects(edit trail: Trail, limit: Limit, moves: [Move], catalog
   for move in moves {
     if move is :step_to(_) { break }
     if move is :set_limit(bound, _) and bound == limit.bound { break }
-    if move is :allow(other) | :ask(:within(other)) and other.bound == limit.bound { break }
+    if move is :take_way_out(other) | :ask(:within(other)) and other.bound == limit.bound { break }
     _ = trail.make(move, catalog)
   }
 }
@@ -164,7 +167,7 @@ pub fn way_out_opens(edit trail: Trail, feature: Feature, way: Limit, catalog: [
   claim every model in (old trail).candidates(catalog) { trail.candidates(catalog).has(model) }
 
   spec before = trail
-  is_made = trail.make(:allow(way), catalog)
+  is_made = trail.make(:take_way_out(way), catalog)
   prove is_made
   prove every model: Laptop { trail.has_visited(model) == before.has_visited(model) }
   prove every model: Laptop { is_let_in_rightly(model, way, before.here(), trail.here()) }

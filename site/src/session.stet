@@ -42,7 +42,7 @@ pub fn make(move: Move) {
     (words.holds_lost called) == any feature in (old @trail).here().held {
       not moved.here().held.has(feature)
         and move != :toggle_hold(feature)
-        and not (move is :allow(way) and way.bound.goes_with_hold(feature))
+        and not (move is :take_way_out(way) and way.bound.goes_with_hold(feature))
     }
   }
 
@@ -51,7 +51,7 @@ pub fn make(move: Move) {
     (words.limits_lost called) == any bound: Bound {
       is_limit_lost(bound, (old @trail).here(), moved.here())
         and not (move is :set_limit(changed, _) and changed == bound)
-        and not (move is :allow(way) and way.bound == bound)
+        and not (move is :take_way_out(way) and way.bound == bound)
     }
   }
 

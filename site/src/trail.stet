@@ -162,7 +162,7 @@ fn Trail.set_limit(edit self, bound: Bound, figure: Int?, catalog: [Laptop]) -> 
 }
 
 // Takes a way out of a dead end. Returns false if the model itself doesn't meet its figure.
-fn Trail.allow(edit self, way: Limit) -> Bool {
+fn Trail.take_way_out(edit self, way: Limit) -> Bool {
   var stop = @here()
   if not way.is_met(stop.model) { return false }
   stop.held = stop.held.filter(feature => not way.bound.goes_with_hold(feature))
@@ -193,7 +193,7 @@ pub type Move =
   | ask(Request)
   | toggle_hold(Feature)
   | set_limit(bound: Bound, figure: Int?)
-  | allow(way: Limit)
+  | take_way_out(way: Limit)
   | step_to(position: Int)
 
 // Returns false, and changes nothing, if the move can't be made. Other files have no other way to
@@ -247,8 +247,8 @@ pub fn Trail.make(edit self, move: Move, catalog: [Laptop]) -> Bool {
 
   // A way out lets go of its own hold, and sets its own limit unless that already allows the
   // figure. The rest of the stop is left alone, and the stops ahead are dropped.
-  claim if move is :allow(way) { result == way.is_met(left.model) }
-  claim if move is :allow(way) and result {
+  claim if move is :take_way_out(way) { result == way.is_met(left.model) }
+  claim if move is :take_way_out(way) and result {
     is_allowed = left.limits.get(way.bound) is some(limit) and limit.allows(way.figure)
     set = if is_allowed { left.limits } else { left.limits.changed(way.bound, way.figure) }
     @position == before.position
@@ -269,7 +269,7 @@ pub fn Trail.make(edit self, move: Move, catalog: [Laptop]) -> Bool {
   match move {
     :ask(request) => @ask(request, catalog)
     :set_limit(bound, figure) => @set_limit(bound, figure, catalog)
-    :allow(way) => @allow(way)
+    :take_way_out(way) => @take_way_out(way)
     :step_to(position) => @step_to(position)
     :toggle_hold(feature) => {
       @toggle_hold(feature)

@@ -56,7 +56,7 @@ fn read_wish(tab: BrowserTab, now: Snapshot, feature: Feature) {
   expect tab.has_text(css("{row} .hold"), "Held") == now.held.has(feature)
   expect tab.attribute(css("{row} .wish"), "aria-disabled") == "{answer is none}"
   expect tab.is_visible(css("{row} .none")) == (answer is none)
-  expect tab.texts(css("{row} .way")) == now.ways_out(feature).map(words.allow)
+  expect tab.texts(css("{row} .way")) == now.ways_out(feature).map(words.way_out)
   if answer is some(model) {
     expect tab.texts(css("{row} .gain")) == [words.change(now.model, model, feature)]
     read_drawbacks(tab, row, now, [feature], model)
@@ -87,7 +87,8 @@ pub fn read_limits(tab: BrowserTab, now: Snapshot) {
 
 fn read_cards(tab: BrowserTab, now: Snapshot) {
   cards = now.cards()
-  expect tab.texts(css(".trade-card strong")) == cards.map(card => words.asked(:trade(card.tradeoff)))
+  expect tab.texts(css(".trade-card strong"))
+    == cards.map(card => words.asked(:trade(card.tradeoff)))
   for i, card in cards {
     model = now.answer(:trade(card.tradeoff)) else panic("two candidates make it")
     gains = changes(now, model, card.tradeoff.gains)

@@ -282,7 +282,7 @@ table blamed(blame: Blame) -> Str {
 }
 
 // A way out names its feature where the unit doesn't.
-pub fn allow(way: Limit) -> Text {
+pub fn way_out(way: Limit) -> Text {
   match way.bound.feature {
     :price | :weight => "Allow {limit_figure(way)}"
     :screen => "Allow {limit_figure(way)} screens"

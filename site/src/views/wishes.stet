@@ -87,18 +87,19 @@ view Wish(feature: Feature) {
       </span>
     </button>
     <div class="dead-end" id="dead-end-{feature.name}">
-      if @offer is none { <DeadEnd feature={feature}/> }
+      if @offer is none { <NoAnswer feature={feature}/> }
     </div>
   </div>
 }
 
-view DeadEnd(feature: Feature) {
+// Why a request has no answer, and its ways out.
+view NoAnswer(feature: Feature) {
   live dead_end = dead_ends.explain(session.trail, feature, catalog.models)
   live ways = dead_ends.ways_out(session.trail, feature, catalog.models)
 
   // The way out goes once it's taken, so the focus moves to the request that it has opened.
   fn go(way: Limit) {
-    session.make(:allow(way))
+    session.make(:take_way_out(way))
     Window.focus("wish-{feature.name}")
   }
 
@@ -107,6 +108,6 @@ view DeadEnd(feature: Feature) {
     <span class="no-way">"More than one thing would have to give."</span>
   }
   for way in @ways {
-    <button class="way small" on.click={go(way)}>{words.allow(way)}</button>
+    <button class="way small" on.click={go(way)}>{words.way_out(way)}</button>
   }
 }
