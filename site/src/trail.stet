@@ -1,9 +1,14 @@
 // The models that a person has been through, and the ones that are still in the running.
+//
+// The claims on `Trail.make` say what each move does. The private functions that carry the moves
+// out need none, since the prover reads their code. The claims on the public helpers stay because
+// other claims are stated with those helpers, and would be true of any slip in one.
 import ./laptop { Feature, Laptop }
 import ./limits { Bound, Limit, Limits }
 import ./requests { Request }
 
-// `request` is what led to this model, and `held` is what may not get worse on leaving it.
+// `request` is what led to this model, and `held` is what may not get worse on leaving it. The
+// model meets the `limits`, and so must any that's asked for from here.
 pub data Stop { model: Laptop, request: Request, held: List<Feature>, limits: Limits }
 
 // Whether a model is at least as good as this stop's on every feature that's held.
@@ -117,34 +122,26 @@ fn Stop.candidates(self, walked: [Stop], catalog: [Laptop]) -> List<Laptop> {
 
 // Moves to the most similar candidate that meets the request. Returns false if there's none.
 fn Trail.ask(edit self, request: Request, catalog: [Laptop]) -> Bool {
-  spec before = old self
-  spec answer = request.closest(before.here().model, before.candidates(catalog))
-  claim result == (answer is not none)
-  claim if not result { identical(self, before) }
-  claim if answer is some(model) {
-    @position == before.position + 1
-      and @stops == before.walked() + [before.here().next(model, request)]
-  }
-
   here = @here()
   model = request.closest(here.model, @candidates(catalog)) else return false
   self = Trail { stops: @walked() + [here.next(model, request)], position: @position + 1 }
   true
 }
 
+// Gives the present stop other holds or limits, and drops the stops ahead.
+fn Trail.replace_stop(edit self, take stop: Stop) {
+  // These are what it takes to keep Trail's own claims.
+  proved require stop.model == @here().model and stop.request == @here().request
+  proved require stop.limits.are_met(stop.model)
+
+  self = Trail { stops: @stops[..@position] + [stop], position: @position }
+}
+
 // Holds a feature from here on, or lets it go if it's held.
 fn Trail.toggle_hold(edit self, feature: Feature) {
-  spec before = old self
-  claim every other: Feature {
-    @here().held.has(other) == (before.here().held.has(other) != (other == feature))
-  }
-
-  claim @position == before.position and @here().model == before.here().model
-  claim @stops[..@position] == before.stops[..@position]
-
   here = @here()
   held = Feature.all.filter(other => here.held.has(other) != (other == feature))
-  self = Trail { stops: @stops[..@position] + [Stop { ..here, held }], position: @position }
+  @replace_stop(Stop { ..here, held })
 }
 
 // Sets a limit, or removes it if `figure` is none. Returns false if neither the model nor any
@@ -157,7 +154,7 @@ fn Trail.set_limit(edit self, bound: Bound, figure: Int?, catalog: [Laptop]) -> 
     return @ask(:within(limit), catalog)
   }
 
-  self = Trail { stops: @stops[..@position] + [stop], position: @position }
+  @replace_stop(stop)
   true
 }
 
@@ -168,7 +165,7 @@ fn Trail.take_way_out(edit self, way: Limit) -> Bool {
   stop.held = stop.held.filter(feature => not way.bound.goes_with_hold(feature))
   is_allowed = stop.limits.get(way.bound) is some(limit) and limit.allows(way.figure)
   if not is_allowed { stop.limits = stop.limits.changed(way.bound, way.figure) }
-  self = Trail { stops: @stops[..@position] + [stop], position: @position }
+  @replace_stop(stop)
   true
 }
 
@@ -179,10 +176,6 @@ pub fn Trail.tightest(self, bound: Bound, catalog: [Laptop]) -> Int {
 
 // Steps back or forward to another stop. Returns false if there's no such stop.
 fn Trail.step_to(edit self, position: Int) -> Bool {
-  claim result == (0 <= position < @stops.size)
-  claim @position == if result { position } else { old @position }
-  claim @stops == old @stops
-
   if not (0 <= position < @stops.size) { return false }
   @position = position
   true
