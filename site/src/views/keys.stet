@@ -7,20 +7,30 @@ import ../session
 import ../trail { Move }
 import ../words
 
-type Shortcut = move(Move) | step_by(stops: Int) | wait_for_number
+type Shortcut = number(Feature) | step_by(stops: Int) | wait_for_number
+
+// A number is pressed once, and then repeats for as long as it stays down.
+type Stroke = press | repeat_of_request | repeat_of_hold
 
 // Whether H has been pressed, so that the next number holds. The listener can follow "h 1" itself,
 // but it soon gives up, and doesn't say when it's waiting.
 var is_waiting = false
 var listener = shortcuts.Listener()
 
-// Whether each number's latest press changed a hold, by the key's code.
-var did_hold = Map<Text, Bool>()
+// What each number's repeats are, by the key's code. That's settled when it's pressed.
+var repeats = Map<Text, Stroke>()
 
 const asks = Feature.all.map(feature => Command {
-  id: Shortcut.move(:ask(:better(feature))),
+  id: Shortcut.number(feature),
   label: words.wish(feature),
   keys: "{number(feature)}",
+})
+
+// These are only for the sheet, since the listener hears H and the number apart.
+const holds = Feature.all.map(feature => Command {
+  id: Shortcut.number(feature),
+  label: "Hold {feature.name}",
+  keys: "h {number(feature)}",
 })
 
 const steps: List<Command<Shortcut>> = [
@@ -33,38 +43,36 @@ const waits: List<Command<Shortcut>> = [
   Command { id: :wait_for_number, label: "Hold", keys: "shift+h" },
 ]
 
-const listed = asks + holds(prefix: "h ") + steps
-
-fn holds(prefix: Str = "") -> List<Command<Shortcut>> {
-  Feature.all.map(feature => Command {
-    id: Shortcut.move(:toggle_hold(feature)),
-    label: "Hold {feature.name}",
-    keys: "{prefix}{number(feature)}",
-  })
-}
+const listed = asks + holds + steps
 
 fn number(feature: Feature) -> Int { Int(feature) + 1 }
 
+// One press changes one hold or makes requests, and never does both.
+table move_for(stroke: Stroke, is_after_h: Bool, feature: Feature) -> Move? {
+  :press             | true  | _ => :toggle_hold(feature)
+  :press             | false | _ => :ask(:better(feature))
+  :repeat_of_request | true  | _ => none
+  :repeat_of_request | false | _ => :ask(:better(feature))
+  :repeat_of_hold    | _     | _ => none
+}
+
 pub fn press(key: KeyEvent) {
-  numbers = if @is_waiting { holds() } else { asks }
-  shortcut = @listener.press(key, numbers + waits + steps) else return
+  shortcut = @listener.press(key, asks + waits + steps) else return
   match shortcut {
-    :move(move) => press_number(key, move)
+    :number(feature) => {
+      stroke = note_stroke(key)
+      if move_for(stroke, @is_waiting, feature) is some(move) { session.make(move) }
+    }
     :step_by(stops) => session.step_by(stops)
     :wait_for_number => @is_waiting = true
   }
 }
 
-// A repeat never changes a hold, and asks only if its press began by asking.
-fn press_number(key: KeyEvent, move: Move) {
-  is_hold = move is :toggle_hold(_)
-  if not key.repeat {
-    @did_hold[key.code] = is_hold
-  } else if is_hold or @did_hold.get(key.code) == true {
-    return
-  }
-
-  session.make(move)
+fn note_stroke(key: KeyEvent) -> Stroke {
+  // A number that went down elsewhere, such as in a field, hasn't changed a hold.
+  if key.repeat { return @repeats.get(key.code) else :repeat_of_request }
+  @repeats[key.code] = if @is_waiting { :repeat_of_hold } else { :repeat_of_request }
+  :press
 }
 
 task end_wait_on_any_change {

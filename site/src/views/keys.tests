@@ -82,6 +82,16 @@ test "a number that's kept down without H asks each time that it repeats" {
   expect tab.address() == "/?trail=43.weight.weight.weight.weight"
 }
 
+test "a number that went down in a field asks when it repeats outside it" {
+  tab = open_tab("/?trail=43")
+  tab.click("Limit price")
+  tab.key_down("2")
+  tab.press("escape")
+  expect tab.address() == "/?trail=43"
+  tab.key_repeat("2")
+  expect tab.address() == "/?trail=43.weight"
+}
+
 test "a number that was down before H does nothing until it's pressed again" {
   tab = open_tab("/?trail=43")
   tab.key_down("2")
