@@ -62,22 +62,33 @@ fn as_typed(bound: Bound) -> Text {
   session.here.limits.figure(bound).map(figure => typing.write(bound.feature, figure)) else ""
 }
 
-// Returns why the text was refused, if it was.
+// Sets the limit that was typed, or removes it if the field is empty, and gives a notice if it
+// rules nothing out. Returns why the text was refused, if it was.
 fn confirm(bound: Bound, text: Str) -> Text? {
-  figure = typing.read(bound.feature, text)
-  if figure is none and not text.is_blank() { return words.how_to_type(bound.feature) }
-  session.make(:set_limit(bound, figure))
-  if session.here.limits.figure(bound) != figure {
+  if text.is_blank() {
+    session.make(:set_limit(bound, none))
+    return none
+  }
+
+  figure = typing.read(bound.feature, text) else return words.how_to_type(bound.feature)
+  limit = Limit { bound, figure }
+  if not try_to_set(limit) {
     return words.too_tight(Limit { bound, figure: session.trail.tightest(bound, catalog.models) })
   }
 
-  // Such a figure may have been meant in another unit, as 1 for 1 TB is.
-  if session.here.limits.get(bound) is some(limit) and catalog.models.all(it => limit.is_met(it)) {
-    toasts.show(words.too_loose(limit))
-  }
-
+  if rules_nothing_out(limit) { toasts.show(words.too_loose(limit)) }
   none
 }
+
+// Returns false if nothing in the running meets the limit. A move that can't be made changes
+// nothing, so the stop has the limit just when it was accepted.
+fn try_to_set(limit: Limit) -> Bool {
+  session.make(:set_limit(limit.bound, limit.figure))
+  session.here.limits.get(limit.bound) == limit
+}
+
+// Such a figure may have been meant in another unit, as 1 for 1 TB is.
+fn rules_nothing_out(limit: Limit) -> Bool { catalog.models.all(model => limit.is_met(model)) }
 
 view Field(bound: Bound, is_first: Bool, on.edit, on.accept) {
   var text = as_typed(bound)
