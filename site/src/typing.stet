@@ -1,19 +1,21 @@
 // Reads and writes a limit's figure as a person types it, such as "1.2" for 1,200 grams.
 import ./laptop { Feature }
 
-const too_large = 10_000
+pub const too_large = 10_000
 
 // How many decimals may be typed, and what 1 in the last of them is worth in `Laptop.amount`.
-pub table precision(feature: Feature) -> (Int, Int) {
-  :weight                                 => (2, 10)
-  :battery                                => (1, 6)
-  :screen                                 => (1, 1)
-  :price or :speed or :memory or :storage => (0, 1)
+pub data Precision { decimals: Int, step: Int }
+
+pub table precision(feature: Feature) -> Precision {
+  :weight                                 => Precision { decimals: 2, step: 10 }
+  :battery                                => Precision { decimals: 1, step: 6 }
+  :screen                                 => Precision { decimals: 1, step: 1 }
+  :price or :speed or :memory or :storage => Precision { decimals: 0, step: 1 }
 }
 
 // Returns none unless it's a number above 0 and below 10,000, without too many decimals.
 pub fn read(feature: Feature, text: Str) -> Int? {
-  (decimals, step) = precision(feature)
+  Precision { decimals, step } = precision(feature)
   (before, after) = text.trim().cut('.')
   if after is some(digits) and not (1 <= digits.size <= decimals) { return none }
   whole = if feature == :price { bare_dollars(before) } else { "{before}" }
@@ -34,6 +36,6 @@ fn bare_dollars(text: Str) -> Text {
 }
 
 pub fn write(feature: Feature, figure: Int) -> Text {
-  (decimals, step) = precision(feature)
+  Precision { decimals, step } = precision(feature)
   "{F64(figure) / F64(step * 10.pow(decimals))}"
 }

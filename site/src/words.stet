@@ -47,15 +47,23 @@ pub table kind_title(kind: Kind) -> Str {
   :gaming     => "Gaming laptop"
 }
 
-// What a speed is good for.
-pub table Use | title: Str          | span: Str {
-  browsing    | "Browsing"          | "Below 70 pts"
-  office      | "Office work"       | "70 to 149 pts"
-  editing     | "Editing and games" | "150 pts and up"
+// What a speed is good for, and the points at which that starts.
+pub table Use | title: Str          | least: Int {
+  browsing    | "Browsing"          | 0
+  office      | "Office work"       | 70
+  editing     | "Editing and games" | 150
+}
+
+pub fn Use.span(self) -> Text {
+  match self {
+    :browsing => "Below {Use.office.least} pts"
+    :office => "{@least} to {Use.editing.least - 1} pts"
+    :editing => "{@least} pts and up"
+  }
 }
 
 pub fn use_for(points: Int) -> Use {
-  if points < 70 { :browsing } else if points < 150 { :office } else { :editing }
+  Use.all.last_where(use => use.least <= points) else panic("a speed isn't negative")
 }
 
 // An amount with its unit, such as "1.45 kg".
@@ -113,8 +121,9 @@ table typed_unit(feature: Feature) -> Str {
 }
 
 pub fn how_to_type(feature: Feature) -> Text {
-  decimals = ["no decimals", "one decimal at most", "two decimals at most"]
-  "Type a number above 0 and below 10,000, with {decimals[typing.precision(feature).0]}."
+  by_count = ["no decimals", "one decimal at most", "two decimals at most"]
+  decimals = by_count[typing.precision(feature).decimals]
+  "Type a number above 0 and below {typing.too_large.with_commas()}, with {decimals}."
 }
 
 pub fn too_tight(tightest: Limit) -> Text {

@@ -50,7 +50,7 @@ view Fields(feature: Feature) {
       <dl class="scale">
         for use in words.Use.all {
           <dt>{use.title}</dt>
-          <dd>{use.span}</dd>
+          <dd>{use.span()}</dd>
         }
       </dl>
     }

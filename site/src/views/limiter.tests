@@ -71,7 +71,7 @@ test "each field gives that notice just when the whole catalog meets its figure"
   set_time_limit(240s)
   bound = Bound.all[each(0..8)]
   worst = catalog.models.min_by(model => plain.room(model, bound, 0)) else panic("it has models")
-  (edge, step) = (Int(worst.amount(bound.feature)), typing.precision(bound.feature).1)
+  (edge, step) = (Int(worst.amount(bound.feature)), typing.precision(bound.feature).step)
 
   // The hold has already ruled out the worst models, which count all the same.
   tab = open_tab("/?trail=43.hold-{bound.feature.name}")
