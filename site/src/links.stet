@@ -2,7 +2,7 @@
 // first model's id, and then a word for each move. Reading it makes the moves again, so a link
 // that someone has altered can't break a rule.
 import ./laptop { Feature, Laptop }
-import ./limits { Bound, Limits }
+import ./limits { Bound }
 import ./requests { Tradeoff }
 import ./trail { Move, Trail }
 import ./typing

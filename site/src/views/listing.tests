@@ -1,6 +1,6 @@
 import test_tabs { BrowserTab, css, open_tab, role, wait }
 import ../driving { click_each, set_limit }
-import ../reading { held, page_shown, shown_model }
+import ../reading { held, limits_shown, page_shown, shown_model }
 
 with test_tabs
 
@@ -46,14 +46,21 @@ test "a request takes the list back to its first page" {
     == ["Marlow Porch 14 Mk 4", "Halden Loaf 14 Mk 6", "Halden Loaf 14 Mk 8"]
 }
 
-fn model_and_holds(tab: BrowserTab) -> List<Text> { [shown_model(tab)] + held(tab) }
+fn model_holds_and_limits(tab: BrowserTab) -> List<Text> {
+  [shown_model(tab)] + held(tab) + limits_shown(tab)
+}
 
-test "the list goes to its first page just when the model or the holds change, and keeps the rest" {
+fn expect_rest_kept(tab: BrowserTab) {
+  expect tab.value(css("input[type=search]")) == "Mk"
+  expect tab.texts(css("tbody .link")).all(name => name.contains("Mk"))
+  expect tab.texts(css("[aria-sort=ascending]")) == ["Speed"]
+}
+
+test "the list goes to its first page just when the model, the holds or the limits change" {
   set_time_limit(120s)
-  search = css("input[type=search]")
   tab = open_tab("/?trail=56.20.at-0")
   tab.click("List")
-  tab.type(search, "Mk")
+  tab.type(css("input[type=search]"), "Mk")
   wait(1s)
   tab.click(role(:button, "Speed"))
 
@@ -75,16 +82,19 @@ test "the list goes to its first page just when the model or the holds change, a
   ]
   for labels in turns {
     tab.click("Page 2")
-    before = model_and_holds(tab)
+    before = model_holds_and_limits(tab)
 
     // Earlier offers of Undo go first.
     if labels != ["Undo"] { wait(1m) }
     click_each(tab, labels)
-    expect page_shown(tab) == if model_and_holds(tab) == before { "2" } else { "1" }
-    expect tab.value(search) == "Mk"
-    expect tab.texts(css("tbody .link")).all(name => name.contains("Mk"))
-    expect tab.texts(css("[aria-sort=ascending]")) == ["Speed"]
+    expect page_shown(tab) == if model_holds_and_limits(tab) == before { "2" } else { "1" }
+    expect_rest_kept(tab)
   }
+
+  tab.click("Page 2")
+  set_limit(tab, :most_price, "2000")
+  expect page_shown(tab) == "1"
+  expect_rest_kept(tab)
 }
 
 test "a change of limit takes the list to its first page, and the same figure doesn't" {
