@@ -1,7 +1,7 @@
 import test_tabs { css, open_tab, wait }
 import ./addresses { through_first }
-import ./driving { click_each }
-import ./reading { first_model, held, running, shown_model }
+import ./driving { click_each, set_limit }
+import ./reading { first_model, held, limits_shown, running, shown_model }
 
 with test_tabs
 
@@ -10,6 +10,23 @@ test "the page opens on a typical model, with its figures" {
   expect shown_model(tab) == first_model
   expect tab.texts(css(".figure b")).join(" | ")
     == "$1,049 | 1.5 kg | 8.5 h | 14.5\u{2033} | 100 pts | 16 GB | 512 GB"
+}
+
+test "README.md's example runs as it's shown" {
+  tab = open_tab("/")
+  figures = css("#feature-price .figure b, #feature-weight .figure b, #feature-battery .figure b")
+  expect shown_model(tab) == "Halden Loaf 14 Mk 2" and running(tab) == "299"
+  expect tab.texts(figures) == ["$1,049", "1.5 kg", "8.5 h"]
+  set_limit(tab, :most_price, "1200")
+  expect shown_model(tab) == "Halden Loaf 14 Mk 2" and running(tab) == "136"
+  tab.click("Hold battery")
+  expect running(tab) == "105"
+  tab.click("Lighter")
+  expect shown_model(tab) == "Marlow Porch 14 Mk 4" and running(tab) == "79"
+  expect tab.texts(figures) == ["$1,049", "1.4 kg", "10 h"]
+  tab.click("Back")
+  expect shown_model(tab) == "Halden Loaf 14 Mk 2" and running(tab) == "105"
+  expect limits_shown(tab) == ["At most $1,200"] and held(tab) == ["Battery"]
 }
 
 test "the address keeps the trail through a reload, and for a friend" {
