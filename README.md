@@ -4,7 +4,7 @@ This page helps you choose a laptop when you can't name the specifications that 
 
 ## Running it
 
-The page has no server. It's written in Stet, whose pages are experimental, and needs Node 22.15 or later. Run this, and open the address that it prints:
+The page has no server. It's written in Stet, whose pages are experimental. With Node 22.15 or later, run this and open the address that it prints:
 
     stet run --watch
 
@@ -17,7 +17,7 @@ The page has no server. It's written in Stet, whose pages are experimental, and 
 - **Make a trade.** Up to four *cards* show common tradeoffs, such as lighter with a smaller screen.
 - **Step back.** Each model that you visit is a *stop* on your *trail*. You can return to any stop, or compare them side by side.
 - **See the *candidates*,** which are the models "still in the running", on a map or in a list, and go straight to any of them.
-- **Start over** with another kind of laptop, or a surprise.
+- **Start over** with another kind of laptop, or a surprise, and keep your limits.
 
 The address holds the trail, so you can reload it or send it to a friend.
 
@@ -33,7 +33,7 @@ The address holds the trail, so you can reload it or send it to a friend.
 
 The proofs cover how each answer is worked out, and not that the page then keeps it and shows it. They say nothing of code that panics or never ends.
 
-These hold for every catalog and every trail. They don't cover starting over, Clear everything or Undo, which replace the whole trail. The first three are the brief's promises, which are stated in [promises.stet](site/src/promises.stet).
+These hold for every catalog and every trail. They don't cover starting over, Clear everything or Undo, which replace the whole trail. The first three are the brief's promises, stated in [promises.stet](site/src/promises.stet).
 
 1. Asking for lighter gives a strictly lighter model whenever a candidate is lighter, and otherwise changes nothing. The same goes for every other feature, for a trade's gains and loss, and for picking a model.
 2. A held feature never gets worse from one stop to the next. It stays held until you let it go, take its way out or step to another stop.
@@ -44,7 +44,7 @@ These hold for every catalog and every trail. They don't cover starting over, Cl
 7. Each card has a common tradeoff and true counts. There are at most four, with the most common first, and no two have the same gains or the same loss. A common tradeoff is left out only if there are four cards, or one has its gains or its loss.
 8. A button with no answer blames the catalog just when no model is better, and your trail only if every better model is on it. It blames holds, limits or both just when they rule out a better model that you haven't passed through, and counts those models correctly.
 9. The model shown and every candidate meet all of that stop's limits. A limit stays as you set it until you change it, take its way out or step to another stop.
-10. Setting or removing a limit stays at the stop, makes a new one or changes nothing, as [the rules](#limits) say, and makes no held feature worse. A figure is accepted just when it's no tighter than the one that's worked out for a refusal.
+10. Setting or removing a limit stays at the stop, makes a new one or changes nothing, as [the rules](#limits) say, and makes no held feature worse. A limit is accepted just when it's no tighter than the figure that's worked out for a refusal.
 11. A way out is found for each hold or limit that's all that rules out some better model, and for no other. It changes only its own hold and limit. Afterward the same model is shown, its button has an answer, and no candidate has gone. No nearer figure would have let an answer in.
 
 The rest are about [session.stet](site/src/session.stet) and [session/](site/src/session), and assume Stet's experimental model of a page. A *move* is a request, a step, a way out, or a change of hold or limit.
@@ -52,7 +52,7 @@ The rest are about [session.stet](site/src/session.stet) and [session/](site/src
 12. A move that a control sends is made once, unchanged, from your trail and with the whole catalog. If it succeeds, the address is rewritten. Only opening a link makes moves in any other way.
 13. A move, starting over and Clear everything ask for Undo to be offered just when [the rules](#undo) say, and hand it exactly the trail that you had.
 14. A move gives a notice about holds just when it loses one that you didn't change yourself, and likewise for limits. A way out counts as your own change.
-15. The trail that's made for a kind or Surprise me has one stop, no holds, and exactly the limits of the stop that you were on. Its model meets them, and is chosen as [the rules](#starting-over) say. None is chosen just when no such model meets them. Clear everything's trail has one stop, with no holds or limits.
+15. The trail that's made for a kind or Surprise me has one stop, no holds, and exactly the limits of the stop that you were on. Its model is the kind's typical one if that meets them, or else the most similar of that kind that does, or for a surprise any other that does. None is chosen just when there's none. Clear everything's trail has one stop, with no holds or limits.
 16. Undo asks for a notice whenever the stop that you were on has a hold or a limit. Its words are made from just what's lost.
 
 The compiler also checks that only confirming a field uses the notice that a limit rules nothing out.
@@ -63,9 +63,9 @@ The compiler also checks that only confirming a field uses the notice that a lim
 - They check that the page keeps the trail that it's given and changes it in no other way, that a refused start leaves it alone, and that Undo is shown, works and can be undone. They check which holds and limits a step's notice names, and when the notices about starting over and about ruling nothing out appear.
 - Other tests cover the measure of similarity, which cards win when they compete, the order of the ways out, which hold goes with which limit, and which models are typical. They also cover reading a typed figure, the map's axes, the strong and weak points, and what a speed is good for.
 - The catalog is tested to have 300 different ids and names, with believable figures that can all be typed as limits. A pick goes by its id.
-- Links are tested to read back as the same trail, and to be refused if they're damaged. A test pins where three links lead from each model.
+- Tests check what the address says, that links read back or are refused, and where three links lead from each model.
 - [without_color.mjs](test/without_color.mjs) reads high contrast, and what a screen reader is given for a drawback, from the built page.
-- Nothing is proved about panics. An index, a sum or a range is checked at run time wherever the compiler couldn't prove it safe.
+- That nothing panics is only tested. What the compiler couldn't prove safe is checked at run time.
 
 The page has been looked at only in Chromium, with high contrast emulated, and hasn't been tried with a screen reader.
 
@@ -87,7 +87,7 @@ The page has been looked at only in Chromium, with high contrast emulated, and h
 
 ### Limits
 
-- Price and weight can have an "at most", and battery, speed, memory and storage an "at least". The screen can have either or both. An equal figure meets a limit. A feature can have both a limit and a hold, and requests carry limits on unchanged.
+- Price and weight can have an "at most", and battery, speed, memory and storage an "at least". The screen can have either or both. An equal figure meets a limit. A feature can have both a limit and a hold, and unlike a hold, a limit never tightens by itself.
 - A figure is above 0 and below 10,000. It's in kilograms to two decimals at most, hours or inches to one, or whole dollars, points or GB. A price may have a "$" and a thousands comma. Spaces around a figure are ignored, and ".9" is 0.9. Anything else is refused beside the field.
 - Units aren't guessed, so a storage of 1 is 1 GB, and a weight of 900 is 900 kg. A limit is always shown in the unit that it's typed in, so 1 TB is 1024 GB.
 - Enter or Set confirms a field, and leaving it doesn't. An empty field removes the limit. Confirming what's already so changes nothing.
@@ -97,7 +97,7 @@ The page has been looked at only in Chromium, with high contrast emulated, and h
 
 - Here a hold and its feature's limit count as one thing. The screen's hold goes with its "at least", and its "at most" stands alone.
 - When holds or limits leave a button with no answer, take the better models that you haven't passed through. For each thing that's all that rules some of them out, the button offers the nearest figure among those. The offers are in the features' order, with the screen's "at least" first. If there are none, it says that more than one thing would have to give.
-- Pressing one lets go of that hold, if any, and sets that limit to the figure, unless the limit already allows it. That's one change, at this stop, and nothing else loosens. The request isn't made.
+- Pressing one lets go of that hold, if any, and sets that limit to the figure, unless it already allows it. That's one change, at this stop, and nothing else loosens. The request isn't made.
 
 ### Stepping
 
@@ -106,7 +106,7 @@ The page has been looked at only in Chromium, with high contrast emulated, and h
 
 ### Starting over
 
-- A kind, or Surprise me, gives a trail of one stop, with no holds. It keeps all the limits of the stop that you were on, including any that a way out set, and no other stop's. The old trail's holds and stops rule nothing out.
+- A kind, or Surprise me, gives a trail of one stop, with no holds. It keeps all of the present stop's limits, including any that a way out set, and no other stop's. The old trail's holds and stops rule nothing out.
 - A kind starts at its most typical model. If that breaks a limit, it starts at the model of that kind that's most similar to it and meets them all. Surprise me picks at random among the other models that meet them all.
 - If there's no such model, nothing changes, and a notice says why. No limit is dropped to make room, and no other kind is shown instead.
 - Clear everything gives a first visit's trail, with no holds or limits.
@@ -139,7 +139,7 @@ The page has been looked at only in Chromium, with high contrast emulated, and h
 ### Links
 
 - A link is read by making its moves again, so it can't break a rule. It's refused if a move can't be read or made.
-- A limit is written as the feature, `max` or `min`, and the figure as it's typed, with `_` for the decimal point, since dots part the moves. `none` removes it. Each does just what confirming it would, so it may make a stop. `?trail=43.price-max-1200.screen-min-13_3.weight.price-max-none` sets two limits, asks for lighter, and removes the first. Limits that starting over keeps are written too, as in `?trail=121.price-max-1200`.
+- A limit is written as the feature, `max` or `min`, and the figure as it's typed, with `_` for the decimal point, since dots part the moves. `none` removes it. Each does just what confirming it would, so it may make a stop. `?trail=43.price-max-1200.screen-min-13_3.weight.price-max-none` sets two limits, asks for lighter, and removes the first at the second stop. Starting over writes its limits too, as in `?trail=121.price-max-1200`.
 - A link that opens today must always open the same trail. Links have no checksum, so they can be written by hand, but `?trail=43.23` cut to `43.2` opens another laptop with no warning. So could any old link after a change to the catalog or the measure of similarity.
 
 ## The code
@@ -149,8 +149,8 @@ The page has been looked at only in Chromium, with high contrast emulated, and h
     stet test --scripts  # also looks at the built page in high contrast
     stet release         # writes the site to site/dist
 
-The rules are at the top of site/src. Read laptop.stet, limits.stet, requests.stet and trail.stet first. Beside them, session.stet has the state, session/ has the address, starting over and Undo, and app.stet lays out the views in views/.
+The rules are at the top of site/src. Read laptop.stet, limits.stet, requests.stet and trail.stet first. The state is in session.stet and session/, and app.stet lays out views/.
 
-[plain.tests](site/src/plain.tests) is a plain version of the rules, which calls none of the real code. Every kind of move is compared with it from each of the 300 models, and so are random moves, and catalogs full of ties. [walks.tests](site/src/walks.tests) compares the whole page with it after each press. The page tests share their helpers in reading.tests, driving.tests and addresses.tests.
+[plain.tests](site/src/plain.tests) is a plain version of the rules, which calls none of the real code. Every kind of move is compared with it from each of the 300 models, and so are random moves, and catalogs full of ties. [walks.tests](site/src/walks.tests) compares the whole page with it after each press.
 
 The page uses Stet's look, icons, data table, zoomable frame, tabs, menus, popovers, dialog, toasts and shortcuts. It keeps the wait after H itself, since the shortcuts' own sequences time out and can't be shown. It leaves out the combobox, since the list's search already finds a model by name, the range slider, since shoppers come with an exact figure to type, and tooltips, since drawbacks have to show without a pointer. The map is drawn by hand, as there's no part for charts.
