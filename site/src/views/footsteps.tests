@@ -92,10 +92,10 @@ test "however a step is made, a notice names just the holds that it lets go" {
     (were_held, n) = (trail.now.holds(), rng.below(300))
     steps: List<Control> = [:back, :back_key, :forward, :forward_key, :stop(n), :heading(n)]
     use(tab, edit trail, steps[rng.below(steps.size)])
-    released = were_held.filter(feature => not trail.now.held.has(feature))
+    lost = were_held.filter(feature => not trail.now.held.has(feature))
     shown = notices(tab)
-    expect shown.size == min(released.size, 1)
-    expect Feature.all.filter(feature => shown.join("").contains(feature.name)) == released
+    expect shown.size == min(lost.size, 1)
+    expect Feature.all.filter(feature => shown.join("").contains(feature.name)) == lost
     wait(1m)
   }
 }
